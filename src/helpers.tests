@@ -1,6 +1,11 @@
-// Short ways to write times in tests, as hours since 1970.
+// Short ways to write test data. Times are in hours since 1970.
+import ./history { Record, Value }
 import ./windows { Window }
 
 pub fn hour(count: Int) -> Moment { Moment.epoch() + 1h * count }
 
 pub fn hours(start: Int, end: Int) -> Window { Window { start: hour(start), end: hour(end) } }
+
+pub fn record(id: Str, happened: Int, recorded: Int, value: Value?) -> Record {
+  Record { id, happened_at: hour(happened), recorded_at: hour(recorded), value }
+}

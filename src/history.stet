@@ -1,0 +1,123 @@
+// What a service has recorded about one thing, and which of its facts stood at a given moment.
+import ./windows { Window }
+
+// This range keeps any total of a column's values finite.
+pub type Value = F64 where -1e100 <= it <= 1e100
+
+// One entry in a service's log. A later record with the same id corrects the fact, and may change
+// its value or when it happened. One with no value withdraws it.
+pub data Record { id: Text, happened_at: Moment, recorded_at: Moment, value: Value? }
+
+pub data Fact { happened_at: Moment, value: Value }
+
+pub spec fn in_recorded_order(records: [Record]) -> Bool {
+  every j in 0..records.size {
+    every i in 0..j { records[i].recorded_at <= records[j].recorded_at }
+  }
+}
+
+pub spec fn recorded_in(records: [Record], window: Window) -> [Record] {
+  records.filter(record => window.start <= record.recorded_at <= window.end)
+}
+
+// The facts left by reading these records in order: the last record of each id counts, if it has a
+// value and happened in the window.
+pub spec fn standing(records: [Record], window: Window) -> [Fact] {
+  first = records.first() else return []
+  rest = standing(records[1..], window)
+  if any later in records[1..] { later.id == first.id } { return rest }
+  if not (window.start <= first.happened_at <= window.end) { return rest }
+  value = first.value else return rest
+  [Fact { happened_at: first.happened_at, value }] + rest
+}
+
+// Whether `next` is the position of the next record with this one's id, or the end if there's none.
+spec fn is_next_version(records: [Record], index: Int, next: Int) -> Bool {
+  0 <= index < next <= records.size
+    and (next == records.size or records[next].id == records[index].id)
+    and every between in index + 1..next { records[between].id != records[index].id }
+}
+
+// Many cells read one History, so each record's correction is found just once.
+pub type History { pub readonly records: List<Record>, next_versions: List<Int> }
+  claim in_recorded_order(@records)
+  claim @next_versions.size == @records.size
+  claim every i in 0..@records.size { is_next_version(@records, i, @next_versions[i]) }
+
+// Returns none unless the records are in the order that they were recorded.
+pub fn History.of(take records: List<Record>) -> History? {
+  claim (result is not none) == in_recorded_order(old records)
+  claim if result is some(history) { identical(history.records, old records) }
+
+  for i in 1..records.size {
+    invariant in_recorded_order(records[..min(i, records.size)])
+
+    if records[i].recorded_at < records[i - 1].recorded_at { return none }
+  }
+
+  next_versions = find_next_versions(records)
+  History { records, next_versions }
+}
+
+fn find_next_versions(records: [Record]) -> List<Int> {
+  claim result.size == records.size
+  claim every i in 0..records.size { is_next_version(records, i, result[i]) }
+
+  var next_versions = List.filled(records.size, records.size), nearest = Map<Text, Int>()
+  for index, record in reverse records {
+    invariant next_versions.size == records.size
+    invariant every i in index..records.size { is_next_version(records, i, next_versions[i]) }
+    invariant every id, i in nearest { index <= i < records.size and records[i].id == id }
+    invariant every i in index..records.size {
+      nearest.get(records[i].id) is some(first) and first <= i
+    }
+
+    if nearest.get(record.id) is some(next) { next_versions[index] = next }
+    nearest[record.id] = index
+  }
+
+  next_versions
+}
+
+// Returns the facts that happened in the window, as they stood at its end. A fact that was recorded
+// ahead of time is as old as its record, so both of its times have to be in the window.
+pub fn History.facts(self, window: Window) -> List<Fact> {
+  claim identical(result, standing(recorded_in(@records, window), window))
+  claim every fact in result { window.has(fact.happened_at) }
+
+  start = @records.partition_point(record => record.recorded_at < window.start)
+  end = @records.partition_point(record => record.recorded_at <= window.end)
+  proof window_is_a_slice(@records, window, start, end)
+
+  var facts = List<Fact>()
+  for index in start..end {
+    invariant every fact in facts { window.has(fact.happened_at) }
+    invariant identical(
+      facts + standing(@records[index..end], window),
+      standing(@records[start..end], window),
+    )
+
+    record = @records[index]
+    was_corrected = @next_versions[index] < end
+    prove was_corrected == any later in @records[index + 1..end] { later.id == record.id }
+    if not was_corrected and window.has(record.happened_at) and record.value is some(value) {
+      facts.push(Fact { happened_at: record.happened_at, value })
+    }
+  }
+
+  facts
+}
+
+proof fn window_is_a_slice(records: [Record], window: Window, start: Int, end: Int) {
+  require 0 <= start <= end <= records.size
+  require every i, record in records {
+    (window.start <= record.recorded_at <= window.end) == (start <= i < end)
+  }
+
+  claim identical(recorded_in(records, window), records[start..end])
+
+  if records.size > 0 {
+    last = records.size - 1
+    window_is_a_slice(records[..last], window, min(start, last), min(end, last))
+  }
+}
