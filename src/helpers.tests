@@ -1,5 +1,5 @@
 // Short ways to write test data. Times are in hours since 1970.
-import ./history { Record, Value }
+import ./history { History, Record, Value }
 import ./windows { Window }
 
 pub fn hour(count: Int) -> Moment { Moment.epoch() + 1h * count }
@@ -8,4 +8,8 @@ pub fn hours(start: Int, end: Int) -> Window { Window { start: hour(start), end:
 
 pub fn record(id: Str, happened: Int, recorded: Int, value: Value?) -> Record {
   Record { id, happened_at: hour(happened), recorded_at: hour(recorded), value }
+}
+
+pub fn history_of(log: [Record]) -> History {
+  History.of(log, log.first()?.recorded_at) else panic("the test's records are in order")
 }

@@ -38,16 +38,22 @@ spec fn is_next_version(records: [Record], index: Int, next: Int) -> Bool {
     and every between in index + 1..next { records[between].id != records[index].id }
 }
 
-// Many cells read one History, so each record's correction is found just once.
-pub type History { pub readonly records: List<Record>, next_versions: List<Int> }
+// The parts of a log that were fetched.
+pub type History {
+  pub readonly records: List<Record>,
+  pub readonly began_at: Moment?,  // when the whole log's first record was recorded
+  next_versions: List<Int>,        // many cells read a record, so its correction is found just once
+}
   claim in_recorded_order(@records)
   claim @next_versions.size == @records.size
   claim every i in 0..@records.size { is_next_version(@records, i, @next_versions[i]) }
 
 // Returns none unless the records are in the order that they were recorded.
-pub fn History.of(take records: List<Record>) -> History? {
+pub fn History.of(take records: List<Record>, began_at: Moment?) -> History? {
   claim (result is not none) == in_recorded_order(old records)
-  claim if result is some(history) { identical(history.records, old records) }
+  claim if result is some(history) {
+    identical(history.records, old records) and history.began_at == began_at
+  }
 
   for i in 1..records.size {
     invariant in_recorded_order(records[..min(i, records.size)])
@@ -56,7 +62,7 @@ pub fn History.of(take records: List<Record>) -> History? {
   }
 
   next_versions = find_next_versions(records)
-  History { records, next_versions }
+  History { records, began_at, next_versions }
 }
 
 fn find_next_versions(records: [Record]) -> List<Int> {
@@ -85,10 +91,7 @@ pub fn History.facts(self, window: Window) -> List<Fact> {
   claim identical(result, standing(recorded_in(@records, window), window))
   claim every fact in result { window.has(fact.happened_at) }
 
-  start = @records.partition_point(record => record.recorded_at < window.start)
-  end = @records.partition_point(record => record.recorded_at <= window.end)
-  proof window_is_a_slice(@records, window, start, end)
-
+  (start, end) = @span(window)
   var facts = List<Fact>()
   for index in start..end {
     invariant every fact in facts { window.has(fact.happened_at) }
@@ -106,6 +109,27 @@ pub fn History.facts(self, window: Window) -> List<Fact> {
   }
 
   facts
+}
+
+// Returns whether, by the window's end, a record had arrived that's too old for the window.
+pub fn History.has_older_record(self, window: Window) -> Bool {
+  claim result
+    == ((@began_at is some(began) and began < window.start)
+      or any record in recorded_in(@records, window) { record.happened_at < window.start })
+
+  if @began_at is some(began) and began < window.start { return true }
+  (start, end) = @span(window)
+  @records[start..end].any(record => record.happened_at < window.start)
+}
+
+fn History.span(self, window: Window) -> (Int, Int) {
+  claim 0 <= result.0 <= result.1 <= @records.size
+  claim identical(@records[result.0..result.1], recorded_in(@records, window))
+
+  start = @records.partition_point(record => record.recorded_at < window.start)
+  end = @records.partition_point(record => record.recorded_at <= window.end)
+  proof window_is_a_slice(@records, window, start, end)
+  (start, end)
 }
 
 proof fn window_is_a_slice(records: [Record], window: Window, start: Int, end: Int) {

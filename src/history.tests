@@ -1,8 +1,7 @@
-import ./helpers { hours, record }
+import ./helpers { history_of, hour, hours, record }
 
 fn values(records: [Record], window: Window) -> List<F64> {
-  history = History.of(records) else panic("the test's records are in order")
-  history.facts(window).map(fact => fact.value)
+  history_of(records).facts(window).map(fact => fact.value)
 }
 
 test "a fact counts from when it's recorded, and not from when it happened" {
@@ -46,4 +45,4 @@ test "a fact recorded ahead of time waits until it happens, and ages from its re
   expect values(log, hours(2, 6)).is_empty()
 }
 
-expect History.of([record("a", 1, 2, 1.0), record("b", 1, 1, 1.0)]) is none
+expect History.of([record("a", 1, 2, 1.0), record("b", 1, 1, 1.0)], hour(1)) is none

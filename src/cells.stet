@@ -1,0 +1,48 @@
+// Works out one cell of the table from a history.
+import ./columns { Column, Summary }
+import ./history { Fact, History }
+
+pub type Cell =
+  | value(F64)
+  | stale  // there's no value, but a record that's too old for the column had arrived
+  | missing
+
+pub fn cell(column: Column, at: Moment, past: History) -> Cell {
+  // A cell is empty just when no fact was both known and young enough.
+  claim (result is :value(_)) == (past.facts(column.window(at)).size > 0)
+
+  window = column.window(at)
+  if summarize(column.summary, past.facts(window)) is some(value) { return :value(value) }
+  if past.has_older_record(window) { :stale } else { :missing }
+}
+
+fn summarize(summary: Summary, facts: [Fact]) -> F64? {
+  claim (result is none) == facts.is_empty()
+
+  match summary {
+    :latest => latest(facts)?.value
+    :average => if facts.is_empty() {
+      none
+    } else {
+      facts.sum(fact => fact.value) / F64(facts.size)
+    }
+    :minimum => facts.min_by(fact => fact.value)?.value
+    :maximum => facts.max_by(fact => fact.value)?.value
+  }
+}
+
+// Of facts that happened at the same time, the one that was recorded or corrected last wins.
+fn latest(facts: [Fact]) -> Fact? {
+  claim (result is none) == facts.is_empty()
+  claim if result is some(chosen) {
+    (any fact in facts { identical(fact, chosen) })
+      and every fact in facts { fact.happened_at <= chosen.happened_at }
+  }
+
+  var newest: Fact = try facts.first()
+  for fact in facts {
+    if fact.happened_at >= newest.happened_at { newest = fact }
+  }
+
+  newest
+}
