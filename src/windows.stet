@@ -13,6 +13,12 @@ pub spec fn covers(windows: [Window], moment: Moment) -> Bool {
   any window in windows { window.start <= moment <= window.end }
 }
 
+pub spec fn covers_all_of(windows: [Window], wanted: Window) -> Bool {
+  every moment: Moment {
+    if wanted.start <= moment <= wanted.end { covers(windows, moment) }
+  }
+}
+
 // Returns windows that cover just the same moments, in order and with no overlap.
 pub fn merge(wanted: [Window]) -> List<Window> {
   claim every moment: Moment { covers(result, moment) == covers(wanted, moment) }
