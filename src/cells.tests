@@ -1,8 +1,8 @@
-import ./helpers { history_of, hour, record }
+import ./helpers { backlog, history_of, hour, record }
 import ./history { Record }
 
 fn cell_at(at: Int, summary: Summary, log: [Record]) -> Cell {
-  column = Column { name: "c", service: :depots, series: "s", key: "k", summary, max_age: 6h }
+  column = Column { ..backlog(6h), summary }
   cell(column, hour(at), history_of(log))
 }
 

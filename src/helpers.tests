@@ -1,4 +1,5 @@
 // Short ways to write test data. Times are in hours since 1970.
+import ./columns { Column, MaxAge }
 import ./history { History, Record, Value }
 import ./windows { Window }
 
@@ -12,4 +13,15 @@ pub fn record(id: Str, happened: Int, recorded: Int, value: Value?) -> Record {
 
 pub fn history_of(log: [Record]) -> History {
   History.of(log, log.first()?.recorded_at) else panic("the test's records are in order")
+}
+
+pub fn backlog(max_age: MaxAge) -> Column {
+  Column {
+    name: "backlog",
+    service: :depots,
+    series: "backlog",
+    key: "depot",
+    summary: :latest,
+    max_age,
+  }
 }

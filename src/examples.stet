@@ -1,0 +1,61 @@
+// The dated examples, and reading them from CSV.
+import csv
+import time
+import ./columns { Column }
+
+const moment_heading = "at"
+
+pub data Example {
+  at: Moment,
+  fields: List<Text>,  // the example's whole line, which its row repeats
+  keys: List<Text>,    // what each column looks up, in the columns' order
+}
+
+pub data Sheet { headings: List<Text>, examples: List<Example> }
+
+pub type Problem = no_heading(Text) | name_taken(Text) | bad_moment(line: Int)
+
+pub Problem is Shown {
+  fn text(self) -> LogLine {
+    match self {
+      :no_heading(heading) => "there's no heading called {heading}"
+      :name_taken(name) => "the table would have two columns called {name}"
+      :bad_moment(line) =>
+        "line {line}: expected a moment such as 2027-01-04T09:30:00Z or 2027-01-04"
+    }
+  }
+}
+
+pub fn parse(text: Str, wanted: [Column]) -> Sheet {
+  var reader = csv.named_reader(text, ',')
+  headings = reader.names
+  check_names(headings, wanted)
+  moment_position = position_of(moment_heading, headings)
+  key_positions = wanted.map(column => position_of(column.key, headings))
+
+  var examples = List<Example>()
+  while reader.next() {
+    fields = reader.row
+    at = parse_moment(fields[moment_position]) else fail Problem.bad_moment(reader.line)
+    examples.push(Example { at, fields, keys: key_positions.map(position => fields[position]) })
+  }
+
+  Sheet { headings, examples }
+}
+
+fn check_names(headings: [Text], wanted: [Column]) {
+  var names = Set.of(headings)
+  for column in wanted {
+    if names.has(column.name) { fail Problem.name_taken(column.name) }
+    names.add(column.name)
+  }
+}
+
+fn position_of(heading: Str, headings: [Text]) -> Int {
+  headings.find_where(each => each == heading) else fail Problem.no_heading(heading)
+}
+
+// A bare date means its start in UTC, so that nothing learned later that day gets in.
+fn parse_moment(text: Str) -> Moment? {
+  time.parse(text) else time.Date.parse(text)?.start_of_day()
+}
