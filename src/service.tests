@@ -1,0 +1,78 @@
+import error
+import ./helpers { hour, hours, record }
+
+const source = Source { service: :depots, series: "backlog", key: "a&b" }
+
+fn entry(id: Str, recorded: Int, value: Str = "1") -> Text {
+  `{"id":"`
+    + id
+    + `","happened_at":"1970-01-01T00:00:00Z","recorded_at":"`
+    + "{hour(recorded)}"
+    + `","value":`
+    + value
+    + `}`
+}
+
+fn page(entries: [Text], next: Str = "null") -> Text {
+  `{"records":[` + entries.join(",") + `],"next":` + next + `}`
+}
+
+// Returns the history that these replies give, and the addresses that were called.
+fn fetch_from(bodies: [Text], planned: [Window]) -> (History, List<Text>) {
+  var http = web.FakeHttp { replies: bodies.map(body => web.reply(200, body)) }
+  past = with Http = edit http { Client.new("https://depots.example").fetch(source, planned) }
+  (past, http.sent.map(call => "{call.url}"))
+}
+
+test "it follows the pages, and then asks when the log began" {
+  (past, calls) = fetch_from(
+    [
+      page([entry("a", 2, "2.5")], `"p 2"`),
+      page([entry("a", 3, "null")]),
+      page([entry("z", 1)], `"more"`),
+    ],
+    [hours(2, 3)],
+  )
+  expect past.records == [record("a", 0, 2, 2.5), record("a", 0, 3, none)]
+  expect past.began_at == hour(1)
+
+  log = "https://depots.example/records?series=backlog&key=a%26b"
+  range =
+    "recorded_after=1970-01-01T01%3A59%3A59.999999Z&recorded_through=1970-01-01T03%3A00%3A00.000Z"
+  expect calls
+    == ["{log}&{range}&limit=1000", "{log}&{range}&limit=1000&cursor=p%202", "{log}&limit=1"]
+}
+
+test "a window that reaches back before the year 0 has no lower bound" {
+  (_, calls) = fetch_from([page([]), page([])], [hours(-20_000_000, 0)])
+  expect not calls[0].contains("recorded_after")
+}
+
+test "a record from a nanosecond after a moment counts as later" {
+  expect rounded_up(time.Timestamp.parse("1970-01-01T01:00:00.000000001Z")) == hour(1) + 1us
+  expect rounded_up(time.Timestamp.parse("1969-12-31T23:59:59.999999999Z")) == hour(0)
+  expect rounded_up(time.Timestamp.parse("1970-01-01T01:00:00Z")) == hour(1)
+}
+
+test "records that are out of order or out of range are refused" {
+  backward = [page([entry("a", 3)], `"2"`), page([entry("b", 2)]), page([entry("b", 2)])]
+  expect fetch_from(backward, [hours(0, 5)]) fails BadReply.out_of_order
+  expect fetch_from([page([entry("a", 6)])], [hours(0, 5)]) fails BadReply.out_of_range
+}
+
+test "pages that never end are refused" {
+  stuck = page([entry("a", 1)], `"again"`)
+  expect fetch_from([stuck, stuck], [hours(0, 5)]) fails BadReply.endless_pages
+  expect fetch_from([page([], `"more"`)], [hours(0, 5)]) fails BadReply.endless_pages
+}
+
+test "a page that can't be read isn't taken for an empty one" {
+  body = each(
+    Text(`{}`),
+    page([entry("a", 1, "1e101")]),
+    page([entry("a", 1, `"many"`)]),
+    page([entry("a", 1)]).replace("value", "amount"),
+    page([entry("a", 1)]).replace("recorded_at", "seen"),
+  )
+  expect fetch_from([body, page([])], [hours(0, 5)]) fails error.Error { .. }
+}
