@@ -4,6 +4,7 @@ import server/scenarios {
 }
 import ./fake_services { FakeServices, Logged }
 import ./helpers { record }
+import ./model { Definition, Event, Hour, Question }
 
 with scenarios
 with Peers = FakeServices.new()
@@ -127,5 +128,43 @@ test "a service's address is required" {
   scenarios.run(main, autostart: false, () => {
     expect run_command(command)
       == CommandResult { exit_code: 2, stderr: "known-then: DEPOTS_URL isn't set\n" }
+  })
+}
+
+test "together or alone, examples get the rows that a plain model gives" (
+  events: List<Event>,
+  questions: List<Question>,
+  ages: [Hour; 4],
+) {
+  log = events.sorted_by(event => event.recorded)
+  for event in log {
+    Peers.append(Logged {
+      service: if event.is_delivery { :deliveries } else { :depots },
+      series: "load",
+      key: event.depot.name,
+      record: record(
+        event.id.name,
+        event.happened,
+        event.recorded,
+        event.amount.map(amount => F64(amount)),
+      ),
+    })
+  }
+
+  var wanted = List<Definition>()
+  for index, summary in ["latest", "average", "minimum", "maximum"] {
+    for is_delivery in [false, true] {
+      wanted.push(Definition { is_delivery, summary, max_age: ages[index] })
+    }
+  }
+
+  with_services(() => {
+    write_file("columns.json", model.columns_text(wanted))
+    for asked in [questions[..], questions.last_items(1)] {
+      write_file("examples.csv", model.examples_text(asked))
+      expect run_command(command)
+        == CommandResult { exit_code: 0, stdout: model.counts_text(log, asked, wanted) }
+      expect read_file("table.csv") == model.table_text(log, asked, wanted)
+    }
   })
 }
