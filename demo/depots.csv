@@ -1,0 +1,4 @@
+series,key,id,happened_at,recorded_at,value
+backlog,north,monday,2027-01-04T06:00:00Z,2027-01-04T06:05:00Z,40
+backlog,north,monday,2027-01-04T06:00:00Z,2027-01-04T11:00:00Z,140
+backlog,south,monday,2027-01-04T06:00:00Z,2027-01-04T15:00:00Z,25
