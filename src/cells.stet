@@ -11,6 +11,11 @@ pub fn cell(column: Column, at: Moment, past: History) -> Cell {
   // A cell is empty just when no fact was both known and young enough.
   claim (result is :value(_)) == (past.facts(column.window(at)).size > 0)
 
+  // Its value comes from those facts alone.
+  claim if result is :value(value) {
+    identical(summarize(column.summary, past.facts(column.window(at))), some(value))
+  }
+
   window = column.window(at)
   if summarize(column.summary, past.facts(window)) is some(value) { return :value(value) }
   if past.has_older_record(window) { :stale } else { :missing }

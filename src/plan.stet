@@ -1,7 +1,7 @@
 // Works out which stretches of which logs a table needs.
 import ./columns { Column, Service }
 import ./examples { Example }
-import ./windows { Window, covers_all_of }
+import ./windows { Window, are_apart, covers_all_of }
 
 // Names one log, such as the backlog of the north depot.
 pub data Source { service: Service, series: Text, key: Text }
@@ -26,6 +26,9 @@ pub fn needed_windows(rows: [Example], wanted: [Column]) -> Plan {
   claim every example in rows {
     every i in 0..wanted.size { provides(result, wanted[i], example.keys[i], example.at) }
   }
+
+  // No moment of a log is in two windows.
+  claim every _, planned in result { are_apart(planned) }
 
   var needed: Plan = Map()
   for done, example in rows {
@@ -63,6 +66,7 @@ fn add_window(edit needed: Plan, column: Column, key: Text, at: Moment) {
 
 fn merge_each(edit needed: Plan) {
   claim provides_as_much(needed, old needed)
+  claim every _, planned in needed { are_apart(planned) }
 
   for _, edit planned in needed { planned = windows.merge(planned) }
 }

@@ -19,16 +19,20 @@ pub spec fn covers_all_of(windows: [Window], wanted: Window) -> Bool {
   }
 }
 
+pub spec fn are_apart(windows: [Window]) -> Bool {
+  every i in 1..windows.size { windows[i - 1].end < windows[i].start }
+}
+
 // Returns windows that cover just the same moments, in order and with no overlap.
 pub fn merge(wanted: [Window]) -> List<Window> {
   claim every moment: Moment { covers(result, moment) == covers(wanted, moment) }
-  claim every i in 1..result.size { result[i - 1].end < result[i].start }
+  claim are_apart(result)
 
   sorted = wanted.sorted_by(window => window.start)
   var merged = List<Window>()
   for index, window in sorted {
     invariant every moment: Moment { covers(merged, moment) == covers(sorted[..index], moment) }
-    invariant every i in 1..merged.size { merged[i - 1].end < merged[i].start }
+    invariant are_apart(merged)
     invariant if merged.last() is some(last) {
       every i in index..sorted.size { last.start <= sorted[i].start }
     }
