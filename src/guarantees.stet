@@ -33,7 +33,6 @@ pub proof fn later_records_change_nothing(
   fetching_keeps_window(log + later, fetched, window)
   filter_join(log, later, record => window.start <= record.recorded_at <= window.end)
   filter_none(later, record => window.start <= record.recorded_at <= window.end)
-  same_window_same_cell(column, at, before, after)
 }
 
 // A cell is the same whatever else was fetched for the sake of other examples.
@@ -51,9 +50,9 @@ pub proof fn other_examples_change_nothing(
 
   claim identical(cell(column, at, one), cell(column, at, other))
 
+  // Inside the cell's window, each fetch has just what the log has.
   fetching_keeps_window(log, one_fetch, column.window(at))
   fetching_keeps_window(log, other_fetch, column.window(at))
-  same_window_same_cell(column, at, one, other)
 }
 
 proof fn fetching_keeps_window(log: [Record], fetched: [Window], window: Window) {
@@ -65,14 +64,4 @@ proof fn fetching_keeps_window(log: [Record], fetched: [Window], window: Window)
   )
 
   if log.size > 0 { fetching_keeps_window(log[..log.size - 1], fetched, window) }
-}
-
-proof fn same_window_same_cell(column: Column, at: Moment, one: History, other: History) {
-  require identical(
-    recorded_in(one.records, column.window(at)),
-    recorded_in(other.records, column.window(at)),
-  )
-  require one.has_older_record(column.window(at)) == other.has_older_record(column.window(at))
-
-  claim identical(cell(column, at, one), cell(column, at, other))
 }

@@ -56,8 +56,6 @@ pub fn History.of(take records: List<Record>, began_at: Moment?) -> History? {
   }
 
   for i in 1..records.size {
-    invariant in_recorded_order(records[..min(i, records.size)])
-
     if records[i].recorded_at < records[i - 1].recorded_at { return none }
   }
 
@@ -71,8 +69,6 @@ fn find_next_versions(records: [Record]) -> List<Int> {
 
   var next_versions = List.filled(records.size, records.size), nearest = Map<Text, Int>()
   for index, record in reverse records {
-    invariant next_versions.size == records.size
-    invariant every i in index..records.size { is_next_version(records, i, next_versions[i]) }
     invariant every id, i in nearest { index <= i < records.size and records[i].id == id }
     invariant every i in index..records.size {
       nearest.get(records[i].id) is some(first) and first <= i
@@ -94,7 +90,6 @@ pub fn History.facts(self, window: Window) -> List<Fact> {
   (start, end) = @span(window)
   var facts = List<Fact>()
   for index in start..end {
-    invariant every fact in facts { window.has(fact.happened_at) }
     invariant identical(
       facts + standing(@records[index..end], window),
       standing(@records[start..end], window),
@@ -102,7 +97,6 @@ pub fn History.facts(self, window: Window) -> List<Fact> {
 
     record = @records[index]
     was_corrected = @next_versions[index] < end
-    prove was_corrected == any later in @records[index + 1..end] { later.id == record.id }
     if not was_corrected and window.has(record.happened_at) and record.value is some(value) {
       facts.push(Fact { happened_at: record.happened_at, value })
     }

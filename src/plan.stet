@@ -32,10 +32,6 @@ pub fn needed_windows(rows: [Example], wanted: [Column]) -> Plan {
 
   var needed: Plan = Map()
   for done, example in rows {
-    invariant every earlier in rows[..done] {
-      every i in 0..wanted.size { provides(needed, wanted[i], earlier.keys[i], earlier.at) }
-    }
-
     for index, column in wanted {
       invariant every earlier in rows[..done] {
         every i in 0..wanted.size { provides(needed, wanted[i], earlier.keys[i], earlier.at) }

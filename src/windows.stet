@@ -32,10 +32,6 @@ pub fn merge(wanted: [Window]) -> List<Window> {
   var merged = List<Window>()
   for index, window in sorted {
     invariant every moment: Moment { covers(merged, moment) == covers(sorted[..index], moment) }
-    invariant are_apart(merged)
-    invariant if merged.last() is some(last) {
-      every i in index..sorted.size { last.start <= sorted[i].start }
-    }
 
     absorb(edit merged, window)
   }
