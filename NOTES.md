@@ -18,3 +18,20 @@
 4. Every example yields exactly one row, in the order given.
 5. A row is the same whichever other examples were requested alongside it.
 6. I get the whole table or none of it. A service's failure never shows up as an empty cell.
+
+## Other rules
+- A record from exactly the row's moment is known, and a fact exactly `max_age` old is allowed.
+- A fact's age counts from when it happened, so correcting its value doesn't make it fresh.
+- A fact recorded ahead of time isn't used until it happens, and ages from when it was recorded.
+- `latest` is the last fact to happen. A tie goes to the one whose record is later in the log, as
+  does a tie between two versions of a fact.
+- `average` gives each fact the same weight.
+- Times are compared to the microsecond. A finer `recorded_at` is rounded up, and other times down.
+- Values are 64-bit floats. One beyond ±1e100 fails the run, so that no average can overflow.
+- An example with an empty key has missing cells. Keys are otherwise sent exactly as written.
+- An example that can't be read fails the run, as does a time of day with no offset. Blank lines are
+  skipped.
+- A column's name can't repeat another heading, and `--out` can't be one of the inputs.
+- Up to 8 calls run at once. Each gets 30 s, and up to 5 tries if its failure may be temporary. A 404
+  is a failure, and not an empty log.
+- Besides its ranges, each log is asked for its first record, to tell stale cells from missing ones.
