@@ -10,15 +10,19 @@ const max_page_size = 2
 
 pub data Logged { service: Service, series: Text, key: Text, record: Record }
 
-pub shared type FakeServices { log: List<Logged> = [] }
+pub shared type FakeServices { log: List<Logged> = [], rewrite: (Text, Text)? = none }
 
 pub fn FakeServices.new() -> FakeServices { FakeServices {} }
 
 pub fn FakeServices.append(edit self, take logged: Logged) { @log.push(logged) }
 
+// Makes the services break their API, by replacing this text in every reply.
+pub fn FakeServices.rewrite_replies(edit self, right: Str, wrong: Str) { @rewrite = (right, wrong) }
+
 data Entry { id: Text, happened_at: Moment, recorded_at: Moment, value: F64? }
 Entry is Json { writes_null = true }
-data Page is Json { records: List<Entry>, next: Text? }
+data Page { records: List<Entry>, next: Text? }
+Page is Json { writes_null = true }
 
 pub FakeServices is Peers {
   fn respond(edit self, request: PeerRequest) -> FakeResponse {
@@ -32,9 +36,9 @@ pub FakeServices is Peers {
       Entry { id, happened_at, recorded_at, value }
     })
 
-    FakeResponse {
-      body: json.encode(Page { records, next: if end < found.size { "{end}" } else { none } }),
-    }
+    var body = json.encode(Page { records, next: if end < found.size { "{end}" } else { none } })
+    if @rewrite is some((right, wrong)) { body = body.replace(right, wrong) }
+    FakeResponse { body }
   }
 }
 

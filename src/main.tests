@@ -91,6 +91,28 @@ test "if either service fails, the earlier table stays" {
   })
 }
 
+// Such a page used to pass for the last, so the row at 02:00 got 3 alone and 2 beside one at 01:00.
+test "a cursor under another name fails the run, whichever examples are asked for" {
+  for at in 0..3 {
+    logged = record("fact {at}", at, at, F64(at + 1))
+    Peers.append(Logged { service: :depots, series: "backlog", key: "north", record: logged })
+  }
+
+  other = each("", "1970-01-01T01:00:00Z,north\n")
+  with_services(() => {
+    write_file("columns.json", sample_columns.replace("4h", "90m"))
+    write_file("examples.csv", "at,depot\n{other}1970-01-01T02:00:00Z,north\n")
+    expect run_command(command).exit_code == 0
+    saved = read_file("table.csv") else panic("the table was saved")
+    expect saved.ends_with("1970-01-01T02:00:00Z,north,3,\n")
+
+    Peers.rewrite_replies(`"next"`, `"next_cursor"`)
+    outcome = run_command(command)
+    expect outcome.exit_code == 3 and outcome.stderr.contains("needs a next, or null")
+    expect read_file("table.csv") == saved
+  })
+}
+
 test "whatever fails, the table is whole or untouched" {
   with_sample(() => {
     outcome = simulate(() => run_command(command))

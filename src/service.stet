@@ -36,9 +36,8 @@ pub fn Client.fetch(self, source: Source, planned: [Window]) -> History {
   for window in planned { records.append(@records_in(log, window)) }
 
   // Whether a cell is stale mustn't depend on which old records other examples happened to need.
-  first = @api.get_json<Page>("{log}&limit=1").records.first()
-  History.of(records, first.map(entry => entry.record().recorded_at))
-    else fail BadReply.out_of_order
+  began_at = @get_page("{log}&limit=1").records.first()?.recorded_at
+  History.of(records, began_at) else fail BadReply.out_of_order
 }
 
 fn Client.records_in(self, log: Url, window: Window) -> List<Record> {
@@ -49,18 +48,26 @@ fn Client.records_in(self, log: Url, window: Window) -> List<Record> {
 
   var records = List<Record>(), cursor: Text? = none, used_cursors = Set<Text>()
   loop {
-    page = @api.get_json<Page>(search.add_query_param("cursor", cursor))
-    for entry in page.records {
-      record = entry.record()
+    page = @get_page(search.add_query_param("cursor", cursor))
+    for record in take page.records {
       if not window.has(record.recorded_at) { fail BadReply.out_of_range }
       records.push(record)
     }
 
     next = page.next else return records
-    if page.records.is_empty() or used_cursors.has(next) { fail BadReply.endless_pages }
+    if used_cursors.has(next) { fail BadReply.endless_pages }
     used_cursors.add(next)
     cursor = next
   }
+}
+
+data Page { records: List<Record>, next: Text? }
+
+fn Client.get_page(self, address: Url) -> Page {
+  reply = @api.get_json<Reply>(address)
+  next = reply.next else panic("a Reply has a next, or null")
+  if reply.records.is_empty() and next is not none { fail BadReply.endless_pages }
+  Page { records: reply.records.map(entry => entry.record()), next }
 }
 
 // Returns none if that's before the year 0, where timestamps begin.
@@ -68,7 +75,9 @@ fn just_before(start: Moment) -> Text? {
   if start <= Moment.from_ms(time.min_millis) { none } else { time.format(start - 1us) }
 }
 
-data Page is Json { records: List<Entry>, next: Text? }
+// Only an explicit null ends the pages, so that a misnamed cursor can't cut a log short.
+data Reply is Json { records: List<Entry>, next: Text?? }
+  where next is not none, "needs a next, or null"
 
 // Only an explicit null withdraws a fact, so that a misnamed field can't empty the whole table.
 data Entry is Json {

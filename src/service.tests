@@ -76,3 +76,20 @@ test "a page that can't be read isn't taken for an empty one" {
   )
   expect fetch_from([body, page([])], [hours(0, 5)]) fails error.Error { .. }
 }
+
+test "only a null ends the pages" {
+  body = each(
+    Text(`{"records":[]}`),
+    page([entry("a", 1)]).replace(`,"next":null`, ""),
+    page([entry("a", 1)], `"2"`).replace("next", "next_cursor"),
+    page([entry("a", 1)], "2"),
+    page([entry("a", 1)], "false"),
+  )
+  whole = page([entry("a", 1)])
+  expect fetch_from([body, whole], [hours(0, 5)]) fails error.Error { .. }
+  expect fetch_from([whole, body], [hours(0, 5)]) fails error.Error { .. }
+}
+
+test "an empty page with a cursor isn't taken for an empty log" {
+  expect fetch_from([page([]), page([], `"more"`)], [hours(4, 5)]) fails BadReply.endless_pages
+}
