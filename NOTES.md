@@ -35,3 +35,4 @@
 - Up to 8 calls run at once. Each gets 30 s, and up to 5 tries if its failure may be temporary. A 404
   is a failure, and not an empty log.
 - Besides its ranges, each log is asked for its first record, to tell stale cells from missing ones.
+  The run fails if the service then has none, or gives one that's later than a record that it sent.

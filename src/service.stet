@@ -17,7 +17,7 @@ pub fn Client.new(url: Url) -> Client {
 }
 
 // A service that does one of these can't be trusted to have sent everything.
-pub type BadReply = out_of_order | out_of_range | endless_pages
+pub type BadReply = out_of_order | out_of_range | endless_pages | wrong_first_record
 
 pub BadReply is Shown {
   fn text(self) -> LogLine {
@@ -25,6 +25,7 @@ pub BadReply is Shown {
       :out_of_order => "its records aren't in the order that they were recorded"
       :out_of_range => "it sent a record from outside the range that was asked for"
       :endless_pages => "its pages don't move on"
+      :wrong_first_record => "it sent a record from before what it says is the start of the log"
     }
   }
 }
@@ -37,6 +38,11 @@ pub fn Client.fetch(self, source: Source, planned: [Window]) -> History {
 
   // Whether a cell is stale mustn't depend on which old records other examples happened to need.
   began_at = @get_page("{log}&limit=1").records.first()?.recorded_at
+  if records.first() is some(first)
+      and not (began_at is some(began) and began <= first.recorded_at) {
+    fail BadReply.wrong_first_record
+  }
+
   History.of(records, began_at) else fail BadReply.out_of_order
 }
 

@@ -93,3 +93,14 @@ test "only a null ends the pages" {
 test "an empty page with a cursor isn't taken for an empty log" {
   expect fetch_from([page([]), page([], `"more"`)], [hours(4, 5)]) fails BadReply.endless_pages
 }
+
+test "a log can't be empty, or begin later, once it has sent a record" {
+  sent = page([entry("a", 2)])
+  start = each(page([]), page([entry("b", 3)], `"more"`))
+  expect fetch_from([sent, start], [hours(0, 5)]) fails BadReply.wrong_first_record
+}
+
+test "a log may get its first record while it's being fetched" {
+  (past, _) = fetch_from([page([]), page([entry("a", 6)])], [hours(0, 5)])
+  expect past.records.is_empty() and past.began_at == hour(6)
+}
