@@ -8,7 +8,16 @@ import ./history { Record }
 // Far fewer than the program asks for, so that even a short log takes several pages.
 const max_page_size = 2
 
-pub data Logged { service: Service, series: Text, key: Text, record: Record }
+// The times are sent as they're written here, with any offset and nanoseconds.
+pub data Entry { id: Text, happened_at: Text, recorded_at: Text, value: F64? }
+Entry is Json { writes_null = true }
+
+pub fn entry_of(record: Record) -> Entry {
+  Record { id, happened_at, recorded_at, value } = record
+  Entry { id, happened_at: "{happened_at}", recorded_at: "{recorded_at}", value }
+}
+
+pub data Logged { service: Service, series: Text, key: Text, entry: Entry }
 
 pub shared type FakeServices { log: List<Logged> = [], rewrite: (Text, Text)? = none }
 
@@ -19,8 +28,6 @@ pub fn FakeServices.append(edit self, take logged: Logged) { @log.push(logged) }
 // Makes the services break their API, by replacing this text in every reply.
 pub fn FakeServices.rewrite_replies(edit self, right: Str, wrong: Str) { @rewrite = (right, wrong) }
 
-data Entry { id: Text, happened_at: Moment, recorded_at: Moment, value: F64? }
-Entry is Json { writes_null = true }
 data Page { records: List<Entry>, next: Text? }
 Page is Json { writes_null = true }
 
@@ -31,11 +38,7 @@ pub FakeServices is Peers {
     start = (request.query.get("cursor") else "0").to_int() else return FakeResponse { status: 400 }
     limit = request.query["limit"].to_int() else return FakeResponse { status: 400 }
     end = min(start + min(limit, max_page_size), found.size)
-    records = found[start..end].map(logged => {
-      Record { id, happened_at, recorded_at, value } = logged.record
-      Entry { id, happened_at, recorded_at, value }
-    })
-
+    records = found[start..end].map(logged => logged.entry)
     var body = json.encode(Page { records, next: if end < found.size { "{end}" } else { none } })
     if @rewrite is some((right, wrong)) { body = body.replace(right, wrong) }
     FakeResponse { body }
@@ -43,12 +46,21 @@ pub FakeServices is Peers {
 }
 
 fn is_asked_for(logged: Logged, request: PeerRequest) -> Bool {
-  recorded_at = logged.record.recorded_at
-  if bound(request, "recorded_after") is some(after) and recorded_at <= after { return false }
-  if bound(request, "recorded_through") is some(through) and recorded_at > through { return false }
   logged.service.name == request.peer
     and logged.series == request.query["series"]
     and logged.key == request.query["key"]
+    and is_in_range(timestamp(logged.entry.recorded_at), request)
 }
 
-fn bound(request: PeerRequest, name: Str) -> Moment? { time.parse(try request.query.get(name)) }
+fn is_in_range(recorded_at: time.Timestamp, request: PeerRequest) -> Bool {
+  if request.query.get("recorded_after") is some(after) and recorded_at <= timestamp(after) {
+    return false
+  }
+
+  through = request.query.get("recorded_through") else return true
+  recorded_at <= timestamp(through)
+}
+
+fn timestamp(text: Str) -> time.Timestamp {
+  time.Timestamp.parse(text) catch _ { panic("a service is only given RFC 3339 timestamps") }
+}

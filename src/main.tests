@@ -2,9 +2,9 @@
 import server/scenarios {
   CommandResult, Peers, checkpoint, peer_address, read_file, run_command, set_peer, write_file,
 }
-import ./fake_services { FakeServices, Logged }
+import ./fake_services { Entry, FakeServices, Logged, entry_of }
 import ./helpers { record }
-import ./model { Definition, Event, Hour, Question }
+import ./model { Definition, Depot, Event, Heading, Hour, Nudge, Question, Series, Time }
 
 with scenarios
 with Peers = FakeServices.new()
@@ -46,11 +46,21 @@ fn with_services(story: fn()) {
 
 fn with_sample(story: fn()) {
   for each in [record("b", 2, 2, 40.0), record("b", 2, 4, 45.0)] {
-    Peers.append(Logged { service: :depots, series: "backlog", key: "north", record: each })
+    Peers.append(Logged {
+      service: :depots,
+      series: "backlog",
+      key: "north",
+      entry: entry_of(each),
+    })
   }
 
   for each in [record("x", 1, 1, 10.0), record("y", 2, 5, 20.0), record("z", 1, 9, 90.0)] {
-    Peers.append(Logged { service: :deliveries, series: "delay", key: "north", record: each })
+    Peers.append(Logged {
+      service: :deliveries,
+      series: "delay",
+      key: "north",
+      entry: entry_of(each),
+    })
   }
 
   with_services(() => {
@@ -94,8 +104,8 @@ test "if either service fails, the earlier table stays" {
 // Such a page used to pass for the last, so the row at 02:00 got 3 alone and 2 beside one at 01:00.
 test "a cursor under another name fails the run, whichever examples are asked for" {
   for at in 0..3 {
-    logged = record("fact {at}", at, at, F64(at + 1))
-    Peers.append(Logged { service: :depots, series: "backlog", key: "north", record: logged })
+    entry = entry_of(record("fact {at}", at, at, F64(at + 1)))
+    Peers.append(Logged { service: :depots, series: "backlog", key: "north", entry })
   }
 
   other = each("", "1970-01-01T01:00:00Z,north\n")
@@ -153,40 +163,115 @@ test "a service's address is required" {
   })
 }
 
-test "together or alone, examples get the rows that a plain model gives" (
-  events: List<Event>,
-  questions: List<Question>,
-  ages: [Hour; 4],
-) {
-  log = events.sorted_by(event => event.recorded)
+// Gives these events to the services, and returns them in the order that they were recorded.
+fn serve(events: [Event]) -> List<Event> {
+  log = model.in_log_order(events)
   for event in log {
     Peers.append(Logged {
       service: if event.is_delivery { :deliveries } else { :depots },
-      series: "load",
-      key: event.depot.name,
-      record: record(
-        event.id.name,
-        event.happened,
-        event.recorded,
-        event.amount.map(amount => F64(amount)),
-      ),
+      series: event.series.name,
+      key: event.depot.key,
+      entry: Entry {
+        id: event.id.name,
+        happened_at: event.happened.written(),
+        recorded_at: event.recorded.written(),
+        value: event.amount.map(amount => F64(amount)),
+      },
     })
   }
 
-  var wanted = List<Definition>()
-  for index, summary in ["latest", "average", "minimum", "maximum"] {
-    for is_delivery in [false, true] {
-      wanted.push(Definition { is_delivery, summary, max_age: ages[index] })
-    }
-  }
+  log
+}
 
+// Runs the command on all of the questions, and then on the last one alone.
+fn compare_with_model(events: [Event], questions: [Question], wanted: [Definition]) {
+  log = serve(events)
   with_services(() => {
     write_file("columns.json", model.columns_text(wanted))
-    for asked in [questions[..], questions.last_items(1)] {
+    for asked in [questions, questions.last_items(1)] {
       write_file("examples.csv", model.examples_text(asked))
       expect run_command(command)
         == CommandResult { exit_code: 0, stdout: model.counts_text(log, asked, wanted) }
       expect read_file("table.csv") == model.table_text(log, asked, wanted)
     }
   })
+}
+
+// Each summary has one of the ages, and reads each series of each service by each heading.
+fn every_column(ages: [Hour; 4]) -> List<Definition> {
+  var wanted = List<Definition>()
+  for index, summary in ["latest", "average", "minimum", "maximum"] {
+    for is_delivery in [false, true] {
+      for series in Series.all {
+        for heading in Heading.all {
+          wanted.push(Definition { is_delivery, series, heading, summary, max_age: ages[index] })
+        }
+      }
+    }
+  }
+
+  wanted
+}
+
+test "together or alone, examples get the rows that a plain model gives" (
+  events: List<Event>,
+  questions: List<Question>,
+  ages: [Hour; 4],
+) {
+  compare_with_model(events, questions, every_column(ages))
+}
+
+test "the model agrees on a single crowded log, where ties and corrections are common" (
+  events: List<Event>,
+  moments: List<Time>,
+  ages: [Hour; 4],
+) {
+  crowded = events.map(event => Event {
+    ..event,
+    is_delivery: false,
+    series: :load,
+    depot: :north,
+    happened: Time { hour: event.happened.hour },
+    recorded: Time { hour: event.recorded.hour },
+  })
+
+  questions = moments.map(at => Question { depot: :north, destination: :unnamed, at })
+  compare_with_model(crowded, questions, every_column(ages))
+}
+
+test "the model agrees on a record within a microsecond of either end of a window" {
+  // The windows run from about hour 2 to about hour 5.
+  happened = Time { hour: each(2, 5), nudge: each(Nudge.all), zone: :east }
+  recorded = Time { hour: each(2, 5), nudge: each(Nudge.all), zone: :west }
+  fact = Event {
+    is_delivery: false,
+    series: :load,
+    depot: :north,
+    id: :a,
+    happened,
+    recorded,
+    amount: 1,
+  }
+
+  // In the south, the same record corrects one from the middle of the window.
+  correction = Event { ..fact, depot: :south }
+  original = Event {
+    ..correction,
+    happened: Time { hour: 3 },
+    recorded: Time { hour: 3 },
+    amount: 2,
+  }
+
+  compare_with_model(
+    [fact, correction, original],
+    Nudge.all.reversed()
+      .map(nudge => Question { depot: :north, destination: :south, at: Time { hour: 5, nudge } }),
+    Heading.all.map(heading => Definition {
+      is_delivery: false,
+      series: :load,
+      heading,
+      summary: "latest",
+      max_age: 3,
+    }),
+  )
 }

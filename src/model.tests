@@ -3,29 +3,94 @@
 import json
 
 pub type Hour = Int where 0 <= it <= 9
-pub type Depot = north | south
+pub type Series = load | queue
 pub type FactId = a | b | c
 pub type Amount = Int where -9 <= it <= 9
+pub type Heading = depot | destination
+
+pub table Depot | key: Str {
+  north         | "north"
+  south         | "sud & é+"
+  unnamed       | ""
+}
+
+pub table Nudge     | nanos: Int {
+  on_the_hour       | 0
+  nanosecond_early  | -1
+  nanosecond_late   | 1
+  microsecond_early | -1000
+  microsecond_late  | 1000
+}
+
+pub table Zone | minutes: Int | suffix: Str {
+  utc          | 0            | "Z"
+  east         | 330          | "+05:30"
+  west         | -840         | "-14:00"
+}
+
+// A time on or very near an hour, counted from noon UTC on 1970-01-02, and how it's written.
+pub data Time { hour: Hour, nudge: Nudge = :on_the_hour, zone: Zone = :utc }
+
+const nanos_per_second = 1_000_000_000
+
+fn Time.nanos(self) -> Int { (36 + @hour) * 3600 * nanos_per_second + @nudge.nanos }
+
+// These are in microseconds.
+fn Time.rounded_down(self) -> Int { @nanos() / 1000 }
+fn Time.rounded_up(self) -> Int { (@nanos() + 999) / 1000 }
+
+pub fn Time.written(self) -> Text {
+  seconds = @nanos() / nanos_per_second + @zone.minutes * 60
+  clock = [seconds / 3600 % 24, seconds / 60 % 60, seconds % 60].map(part => part.zero_pad(2))
+  fraction = if @nudge is :on_the_hour {
+    ""
+  } else {
+    ".{(@nanos() % nanos_per_second).zero_pad(9)}"
+  }
+
+  "1970-01-0{1 + seconds / 86_400}T{clock.join(":")}{fraction}{@zone.suffix}"
+}
 
 pub data Event {
   is_delivery: Bool,
+  series: Series,
   depot: Depot,
   id: FactId,
-  happened: Hour,
-  recorded: Hour,
+  happened: Time,
+  recorded: Time,
   amount: Amount?,
 }
 
-pub data Question { depot: Depot, at: Hour }
-pub data Definition { is_delivery: Bool, summary: Text, max_age: Hour }
+pub fn in_log_order(events: [Event]) -> List<Event> {
+  events.sorted_by(event => event.recorded.nanos())
+}
+
+pub data Question { depot: Depot, destination: Depot, at: Time }
+
+pub data Definition {
+  is_delivery: Bool,
+  series: Series,
+  heading: Heading,
+  summary: Text,
+  max_age: Hour,
+}
+
 pub type Answer = filled(F64) | stale | missing
 
 // `log` is in the order that it was recorded.
 pub fn answer(log: [Event], question: Question, column: Definition) -> Answer {
+  depot = match column.heading {
+    :depot => question.depot
+    :destination => question.destination
+  }
+
+  if depot is :unnamed { return :missing }
+  now = question.at.rounded_down()
   known = log.filter(
     event => event.is_delivery == column.is_delivery
-      and event.depot == question.depot
-      and event.recorded <= question.at
+      and event.series == column.series
+      and event.depot == depot
+      and event.recorded.rounded_up() <= now
   )
 
   var beliefs = List<Event>()
@@ -35,11 +100,11 @@ pub fn answer(log: [Event], question: Question, column: Definition) -> Answer {
   }
 
   amounts = beliefs
-    .filter(event => event.happened <= question.at and age(event, question) <= column.max_age)
-    .sorted_by(event => event.happened)
+    .filter(event => event.happened.rounded_down() <= now and not is_too_old(event, now, column))
+    .sorted_by(event => event.happened.rounded_down())
     .filter_map(event => event.amount)
   latest = amounts.last() else {
-    return if known.any(event => age(event, question) > column.max_age) { :stale } else { :missing }
+    return if known.any(event => is_too_old(event, now, column)) { :stale } else { :missing }
   }
 
   :filled(match column.summary {
@@ -51,12 +116,15 @@ pub fn answer(log: [Event], question: Question, column: Definition) -> Answer {
   })
 }
 
-fn age(event: Event, question: Question) -> Int {
-  question.at - min(event.happened, event.recorded)
+fn is_too_old(event: Event, now: Int, column: Definition) -> Bool {
+  now - min(event.happened.rounded_down(), event.recorded.rounded_up())
+    > column.max_age * 3_600_000_000
 }
 
+const headings = "destination,at,depot"
+
 pub fn table_text(log: [Event], questions: [Question], columns: [Definition]) -> Text {
-  var text = "at,depot"
+  var text = Text(headings)
   for index in 0..columns.size { text.add(",c{index}") }
   for question in questions {
     text.add("\n{question.line()}")
@@ -80,10 +148,10 @@ pub fn counts_text(log: [Event], questions: [Question], columns: [Definition]) -
   text
 }
 
-fn Question.line(self) -> Text { "1970-01-01T0{@at}:00:00Z,{@depot}" }
+fn Question.line(self) -> Text { "{@destination.key},{@at.written()},{@depot.key}" }
 
 pub fn examples_text(questions: [Question]) -> Text {
-  "at,depot\n" + questions.map(question => question.line()).join("\n")
+  "{headings}\n" + questions.map(question => question.line()).join("\n")
 }
 
 pub fn columns_text(columns: [Definition]) -> Text {
@@ -92,8 +160,8 @@ pub fn columns_text(columns: [Definition]) -> Text {
     index => json.object()
       .put("name", "c{index}")
       .put("service", if columns[index].is_delivery { "deliveries" } else { "depots" })
-      .put("series", "load")
-      .put("key", "depot")
+      .put("series", columns[index].series.name)
+      .put("key", columns[index].heading.name)
       .put("summary", columns[index].summary)
       .put("max_age", "{columns[index].max_age}h")
       .finish(),
