@@ -53,3 +53,8 @@ test "an old fact that hasn't arrived yet doesn't even make a cell stale" {
   expect cell_at(19, :latest, log) == :missing
   expect cell_at(20, :latest, log) == :stale
 }
+
+test "the largest values average without overflowing" {
+  log = [record("a", 1, 1, 1e100), record("b", 2, 2, 1e100)]
+  expect cell_at(2, each(Summary.all), log) == :value(1e100)
+}
