@@ -2,14 +2,8 @@
 // one thing, of which a run fetches just some windows.
 import ./cells { cell }
 import ./columns { Column }
-import ./history { History, Record, recorded_in }
+import ./history { History, Record, is_fetched, recorded_in }
 import ./windows { Window, covers }
-
-// Whether `past` is what a service with this log gives for these windows.
-spec fn is_fetched(past: History, log: [Record], fetched: [Window]) -> Bool {
-  identical(past.records, log.filter(record => covers(fetched, record.recorded_at)))
-    and past.began_at == log.first()?.recorded_at
-}
 
 // Whatever is added to a log after a row's moment, the row's cell stays the same. That includes
 // whether it's stale or missing.

@@ -1,5 +1,5 @@
 // What a service has recorded about one thing, and which of its facts stood at a given moment.
-import ./windows { Window }
+import ./windows { Window, covers }
 
 // This range keeps any total of a column's values finite.
 pub type Value = F64 where -1e100 <= it <= 1e100
@@ -47,6 +47,12 @@ pub type History {
   claim in_recorded_order(@records)
   claim @next_versions.size == @records.size
   claim every i in 0..@records.size { is_next_version(@records, i, @next_versions[i]) }
+
+// Whether `past` is what a service with this log gives for these windows.
+pub spec fn is_fetched(past: History, log: [Record], fetched: [Window]) -> Bool {
+  identical(past.records, log.filter(record => covers(fetched, record.recorded_at)))
+    and past.began_at == log.first()?.recorded_at
+}
 
 // Returns none unless the records are in the order that they were recorded.
 pub fn History.of(take records: List<Record>, began_at: Moment?) -> History? {

@@ -4,11 +4,14 @@ import error
 import io
 import settings
 import tasks
+import ./api { Archive }
 import ./columns
 import ./examples
-import ./plan { Plan }
+import ./history { History, is_fetched }
+import ./plan { Plan, Source }
 import ./rows { Histories }
-import ./service
+import ./service { pages_came_from }
+import ./windows { Window, are_apart }
 
 // Builds a table that gives each example only the facts that had arrived by its own moment, and
 // prints how many cells are stale or missing. DEPOTS_URL and DELIVERIES_URL say where the two
@@ -34,23 +37,64 @@ fn connect() -> Services {
   Services { depots: service.Client(depots), deliveries: service.Client(deliveries) }
 }
 
+fn Services.fetch(self, source: Source, planned: [Window]) -> History {
+  proved require are_apart(planned)
+
+  // Each log is asked of its own service.
+  claim before service.Client.fetch(client, asked, _) {
+    identical(client, if asked.service is :depots { @depots } else { @deliveries })
+  }
+
+  claim every archive: Archive {
+    if succeeds and pages_came_from(archive) { is_fetched(result, archive.log(source), planned) }
+  }
+
+  client = match source.service {
+    :depots => @depots
+    :deliveries => @deliveries
+  }
+
+  client.fetch(source, planned) catch e {
+    fail Failure.not_fetched(
+      "can't get {source.series} for {source.key} from the {source.service} service: {e}"
+    )
+  }
+}
+
 const max_calls_at_once = 8
 
 fn Services.fetch_all(self, needed: Plan) -> Histories {
-  Map.of_pairs(tasks.map(needed.keys(), max_tasks: max_calls_at_once, source => {
-    client = match source.service {
-      :depots => @depots
-      :deliveries => @deliveries
-    }
+  proved require every _, planned in needed { are_apart(planned) }
 
-    past = client.fetch(source, needed[source]) catch e {
-      fail Failure.not_fetched(
-        "can't get {source.series} for {source.key} from the {source.service} service: {e}"
-      )
-    }
+  // Every planned log is fetched, and kept under its own name.
+  claim if succeeds {
+    every source, _ in needed { result.has(source) }
+  }
 
-    (source, past)
-  }))
+  claim every archive: Archive {
+    if succeeds and pages_came_from(archive) {
+      every source, past in result {
+        needed.get(source) is some(planned) and is_fetched(past, archive.log(source), planned)
+      }
+    }
+  }
+
+  sources = needed.keys()
+  fetched = tasks.map(
+    sources,
+    max_tasks: max_calls_at_once,
+    source => (source, @fetch(source, needed[source])),
+  )
+  prove every i, source in sources { fetched[i].0 == source }
+  prove every archive: Archive {
+    if pages_came_from(archive) {
+      every pair in fetched {
+        needed.get(pair.0) is some(planned) and is_fetched(pair.1, archive.log(pair.0), planned)
+      }
+    }
+  }
+
+  Map.of_pairs(fetched)
 }
 
 fn read_input(file: cli.File, out: cli.File) -> Text {

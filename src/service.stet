@@ -2,9 +2,10 @@
 import json { Json }
 import time
 import web
-import ./history { History, Record, Value }
+import ./api { Archive, Page }
+import ./history { History, Record, Value, in_recorded_order, is_fetched, recorded_in }
 import ./plan { Source }
-import ./windows { Window }
+import ./windows { Window, are_apart, covers }
 
 const page_size = 1000
 
@@ -30,14 +31,57 @@ pub BadReply is Shown {
   }
 }
 
-// `planned` has to be in order, with no overlap.
+// Whether every page so far is one that services with this archive could have sent.
+pub spec fn pages_came_from(archive: Archive) -> Bool {
+  archive.is_in_order()
+    and (every Client.search(_, source, window, cursor) returned page {
+      archive.has_page(source, window, cursor, page)
+    })
+    and every Client.first_page(_, source) returned page { archive.has_first_page(source, page) }
+}
+
 pub fn Client.fetch(self, source: Source, planned: [Window]) -> History {
-  log: Url = "/records?series={source.series}&key={source.key}"
+  proved require are_apart(planned)
+
+  // It gets all that the log has in these windows, once each and in order, and when the log began.
+  claim every archive: Archive {
+    if succeeds and pages_came_from(archive) { is_fetched(result, archive.log(source), planned) }
+  }
+
   var records = List<Record>()
-  for window in planned { records.append(@records_in(log, window)) }
+  for done, window in planned {
+    invariant every archive: Archive {
+      if pages_came_from(archive) {
+        identical(
+          records,
+          archive.log(source).filter(record => covers(planned[..done], record.recorded_at)),
+        )
+      }
+    }
+
+    records.append(@records_in(source, window))
+    prove every archive: Archive {
+      if archive.is_in_order() {
+        identical(
+          archive.log(source).filter(record => covers(planned[..done], record.recorded_at))
+            + recorded_in(archive.log(source), window),
+          archive.log(source).filter(record => covers(planned[..done + 1], record.recorded_at)),
+        )
+      }
+    } by {
+      windows_join(archive.log(source), planned, done)
+    }
+  }
 
   // Whether a cell is stale mustn't depend on which old records other examples happened to need.
-  began_at = @get_page("{log}&limit=1").records.first()?.recorded_at
+  opening = @first_page(source)
+  began_at = opening.records.first()?.recorded_at
+  prove every archive: Archive {
+    if archive.has_first_page(source, opening) {
+      began_at == archive.log(source).first()?.recorded_at
+    }
+  }
+
   if records.first() is some(first)
       and not (began_at is some(began) and began <= first.recorded_at) {
     fail BadReply.wrong_first_record
@@ -46,19 +90,41 @@ pub fn Client.fetch(self, source: Source, planned: [Window]) -> History {
   History.of(records, began_at) else fail BadReply.out_of_order
 }
 
-fn Client.records_in(self, log: Url, window: Window) -> List<Record> {
-  search = log
-    .add_query_param("recorded_after", just_before(window.start))
-    .add_query_param("recorded_through", time.format(window.end))
-    .add_query_param("limit", "{page_size}")
+proof fn windows_join(log: [Record], planned: [Window], done: Int) {
+  require in_recorded_order(log), are_apart(planned), 0 <= done < planned.size
+
+  claim identical(
+    log.filter(record => covers(planned[..done], record.recorded_at))
+      + recorded_in(log, planned[done]),
+    log.filter(record => covers(planned[..done + 1], record.recorded_at)),
+  )
+
+  prove every i in 0..done { planned[i].end < planned[done].start }
+
+  if log.size > 0 { windows_join(log[..log.size - 1], planned, done) }
+}
+
+fn Client.records_in(self, source: Source, window: Window) -> List<Record> {
+  claim every archive: Archive {
+    if succeeds and pages_came_from(archive) {
+      identical(result, recorded_in(archive.log(source), window))
+    }
+  }
 
   var records = List<Record>(), cursor: Text? = none, used_cursors = Set<Text>()
   loop {
-    page = @get_page(search.add_query_param("cursor", cursor))
-    for record in take page.records {
-      if not window.has(record.recorded_at) { fail BadReply.out_of_range }
-      records.push(record)
+    invariant every archive: Archive {
+      if pages_came_from(archive) {
+        found = recorded_in(archive.log(source), window)
+        archive.skipped(source, window, cursor) == records.size
+          and records.size <= found.size
+          and identical(records, found[..records.size])
+      }
     }
+
+    page = @search(source, window, cursor)
+    if not page.records.all(record => window.has(record.recorded_at)) { fail BadReply.out_of_range }
+    records.append(take page.records)
 
     next = page.next else return records
     if used_cursors.has(next) { fail BadReply.endless_pages }
@@ -67,7 +133,22 @@ fn Client.records_in(self, log: Url, window: Window) -> List<Record> {
   }
 }
 
-data Page { records: List<Record>, next: Text? }
+fn Client.search(self, source: Source, window: Window, cursor: Text?) -> Page {
+  address = address_of(source)
+    .add_query_param("recorded_after", just_before(window.start))
+    .add_query_param("recorded_through", time.format(window.end))
+    .add_query_param("limit", "{page_size}")
+    .add_query_param("cursor", cursor)
+  @get_page(address)
+}
+
+fn Client.first_page(self, source: Source) -> Page {
+  claim if succeeds and result.records.is_empty() { result.next is none }
+
+  @get_page("{address_of(source)}&limit=1")
+}
+
+fn address_of(source: Source) -> Url { "/records?series={source.series}&key={source.key}" }
 
 fn Client.get_page(self, address: Url) -> Page {
   reply = @api.get_json<Reply>(address)
