@@ -1,6 +1,7 @@
 // Works out one cell of the table from a history.
 import ./columns { Column, Summary }
-import ./history { Fact, History }
+import ./history { Fact, History, Record, in_recorded_order, is_fetched, recorded_in, standing }
+import ./windows { Window, covers_all_of }
 
 pub type Cell =
   | value(F64)
@@ -20,6 +21,19 @@ pub spec fn summary_of(summary: Summary, facts: [Fact]) -> F64? {
   }
 }
 
+// What a cell should be, given the whole of its log. No plan, fetch or other example comes into it.
+pub spec fn right_cell(column: Column, at: Moment, log: [Record]) -> Cell {
+  window = column.window(at)
+  facts = standing(recorded_in(log, window), window)
+  if summary_of(column.summary, facts) is some(value) { return :value(value) }
+  is_stale = any record in log {
+    record.recorded_at <= at
+      and (record.recorded_at < window.start or record.happened_at < window.start)
+  }
+
+  if is_stale { :stale } else { :missing }
+}
+
 pub fn cell(column: Column, at: Moment, past: History) -> Cell {
   // A cell is empty just when no fact was both known and young enough.
   claim (result is :value(_)) == (past.facts(column.window(at)).size > 0)
@@ -27,6 +41,17 @@ pub fn cell(column: Column, at: Moment, past: History) -> Cell {
   // Its value comes from those facts alone.
   claim if result is :value(value) {
     identical(summary_of(column.summary, past.facts(column.window(at))), some(value))
+  }
+
+  // It's what the whole log would give, as long as its window was fetched.
+  claim every log: List<Record>, fetched: List<Window> {
+    if in_recorded_order(log)
+        and is_fetched(past, log, fetched)
+        and covers_all_of(fetched, column.window(at)) {
+      identical(result, right_cell(column, at, log))
+    }
+  } by {
+    history.fetching_keeps_window(log, fetched, column.window(at))
   }
 
   window = column.window(at)

@@ -2,8 +2,8 @@
 // one thing, of which a run fetches just some windows.
 import ./cells { cell }
 import ./columns { Column }
-import ./history { History, Record, is_fetched, recorded_in }
-import ./windows { Window, covers }
+import ./history { History, Record, fetching_keeps_window, is_fetched }
+import ./windows { Window }
 
 // Whatever is added to a log after a row's moment, the row's cell stays the same. That includes
 // whether it's stale or missing.
@@ -47,15 +47,4 @@ pub proof fn other_examples_change_nothing(
   // Inside the cell's window, each fetch has just what the log has.
   fetching_keeps_window(log, one_fetch, column.window(at))
   fetching_keeps_window(log, other_fetch, column.window(at))
-}
-
-proof fn fetching_keeps_window(log: [Record], fetched: [Window], window: Window) {
-  require windows.covers_all_of(fetched, window)
-
-  claim identical(
-    recorded_in(log.filter(record => covers(fetched, record.recorded_at)), window),
-    recorded_in(log, window),
-  )
-
-  if log.size > 0 { fetching_keeps_window(log[..log.size - 1], fetched, window) }
 }

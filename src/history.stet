@@ -145,3 +145,14 @@ proof fn window_is_a_slice(records: [Record], window: Window, start: Int, end: I
     window_is_a_slice(records[..last], window, min(start, last), min(end, last))
   }
 }
+
+pub proof fn fetching_keeps_window(log: [Record], fetched: [Window], window: Window) {
+  require windows.covers_all_of(fetched, window)
+
+  claim identical(
+    recorded_in(log.filter(record => covers(fetched, record.recorded_at)), window),
+    recorded_in(log, window),
+  )
+
+  if log.size > 0 { fetching_keeps_window(log[..log.size - 1], fetched, window) }
+}

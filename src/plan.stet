@@ -8,13 +8,18 @@ pub data Source { service: Service, series: Text, key: Text }
 
 // An example with an empty key has nothing to look up.
 pub fn source_of(column: Column, key: Str) -> Source? {
+  claim (result is none) == key.is_empty()
+  claim if result is some(source) {
+    source.service == column.service and source.series == column.series and source.key == key
+  }
+
   if key.is_empty() { return none }
   Source { service: column.service, series: column.series, key }
 }
 
 pub type Plan = Map<Source, List<Window>>
 
-spec fn provides(needed: Plan, column: Column, key: Text, at: Moment) -> Bool {
+pub spec fn provides(needed: Plan, column: Column, key: Text, at: Moment) -> Bool {
   source = source_of(column, key) else return true
   needed.get(source) is some(planned) and covers_all_of(planned, column.window(at))
 }
