@@ -23,6 +23,8 @@ pub spec fn recorded_in(records: [Record], window: Window) -> [Record] {
 // The facts left by reading these records in order: the last record of each id counts, if it has a
 // value and happened in the window.
 pub spec fn standing(records: [Record], window: Window) -> [Fact] {
+  claim result.size <= records.size
+
   first = records.first() else return []
   rest = standing(records[1..], window)
   if any later in records[1..] { later.id == first.id } { return rest }

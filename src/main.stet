@@ -4,12 +4,13 @@ import error
 import io
 import settings
 import tasks
+import web
 import ./api { Archive }
-import ./columns
-import ./examples
+import ./columns { Column }
+import ./examples { Example }
 import ./history { History, is_fetched }
 import ./plan { Plan, Source }
-import ./rows { Histories }
+import ./rows { Histories, Row, are_fetched, is_right_table }
 import ./service { pages_came_from }
 import ./windows { Window, are_apart }
 
@@ -39,6 +40,11 @@ fn connect() -> Services {
 
 fn Services.fetch(self, source: Source, planned: [Window]) -> History {
   proved require are_apart(planned)
+
+  // No failed call, and no page that was refused, is passed over.
+  claim if succeeds {
+    web.Client.get_json never failed and service.Client.get_page never failed
+  }
 
   // Each log is asked of its own service.
   claim before service.Client.fetch(client, asked, _) {
@@ -72,11 +78,7 @@ fn Services.fetch_all(self, needed: Plan) -> Histories {
   }
 
   claim every archive: Archive {
-    if succeeds and pages_came_from(archive) {
-      every source, past in result {
-        needed.get(source) is some(planned) and is_fetched(past, archive.log(source), planned)
-      }
-    }
+    if succeeds and pages_came_from(archive) { are_fetched(result, archive, needed) }
   }
 
   sources = needed.keys()
@@ -97,6 +99,17 @@ fn Services.fetch_all(self, needed: Plan) -> Histories {
   Map.of_pairs(fetched)
 }
 
+fn Services.rows_for(self, given: [Example], wanted: [Column]) -> List<Row> {
+  require every example in given { example.keys.size == wanted.size }
+
+  claim every archive: Archive {
+    if succeeds and pages_came_from(archive) { is_right_table(result, given, wanted, archive) }
+  }
+
+  needed = plan.needed_windows(given, wanted)
+  rows.build(given, wanted, @fetch_all(needed))
+}
+
 fn read_input(file: cli.File, out: cli.File) -> Text {
   if io.is_same_file(file.path(), out.path()) { fail error.other("--out would overwrite it") }
   io.read_text(file.path())
@@ -107,6 +120,35 @@ fn run(options: Options) {
   claim before io.save(_, _, _) { Services.fetch_all returned _ }
   claim never uses files except [files.read, io.save, io.write_stdout]
 
+  // What's saved is the right table for the examples and columns that were read, if the services'
+  // pages kept to their API. How `table_csv` writes it out is only tested.
+  claim before io.save(_, contents, _) {
+    any columns.parse returned wanted {
+      any examples.parse(_, keyed_for) returned sheet {
+        any rows.table_csv(headings, named, built) returned text {
+          contents == text.bytes
+            and headings == sheet.headings
+            and named == wanted
+            and keyed_for == wanted
+            and every archive: Archive {
+              if pages_came_from(archive) { is_right_table(built, sheet.examples, wanted, archive) }
+            }
+        }
+      }
+    }
+  }
+
+  // The counts are of that same table, and a run only succeeds once it has written both.
+  claim before io.write_stdout(printed) {
+    any rows.table_csv(_, wanted, built) returned _ {
+      any rows.counts_csv(named, counted) returned text {
+        printed == text.bytes and named == wanted and identical(counted, built)
+      }
+    }
+  }
+
+  claim if succeeds { io.save returned _ and io.write_stdout returned _ }
+
   services = connect() catch e { fail Failure.bad_input("{e}") }
   wanted = columns.parse(read_input(options.columns, options.out)) catch e {
     fail Failure.bad_input("the columns file: {e}")
@@ -116,8 +158,7 @@ fn run(options: Options) {
     fail Failure.bad_input("the examples file: {e}")
   }
 
-  histories = services.fetch_all(plan.needed_windows(sheet.examples, wanted))
-  built = rows.build(sheet.examples, wanted, histories)
+  built = services.rows_for(sheet.examples, wanted)
 
   io.save(options.out.path(), rows.table_csv(sheet.headings, wanted, built)) catch e {
     fail Failure.not_written("can't save the table: {e}")

@@ -24,13 +24,18 @@ pub spec fn provides(needed: Plan, column: Column, key: Text, at: Moment) -> Boo
   needed.get(source) is some(planned) and covers_all_of(planned, column.window(at))
 }
 
+pub spec fn provides_all(needed: Plan, rows: [Example], wanted: [Column]) -> Bool {
+  every example in rows {
+    example.keys.size == wanted.size
+      and every i in 0..wanted.size { provides(needed, wanted[i], example.keys[i], example.at) }
+  }
+}
+
 pub fn needed_windows(rows: [Example], wanted: [Column]) -> Plan {
   require every example in rows { example.keys.size == wanted.size }
 
   // Every cell's whole window is fetched.
-  claim every example in rows {
-    every i in 0..wanted.size { provides(result, wanted[i], example.keys[i], example.at) }
-  }
+  claim provides_all(result, rows, wanted)
 
   // No moment of a log is in two windows.
   claim every _, planned in result { are_apart(planned) }

@@ -1,16 +1,68 @@
 // Makes a row of each example, and writes the rows and their counts as CSV.
 import csv
-import ./cells { Cell }
+import ./api { Archive }
+import ./cells { Cell, right_cell }
 import ./columns { Column }
 import ./examples { Example }
-import ./history { History }
-import ./plan { Source }
+import ./history { History, Record, is_fetched }
+import ./plan { Plan, Source, provides, provides_all }
 
 pub type Histories = Map<Source, History>
 
 pub data Row { fields: List<Text>, cells: List<Cell> }
 
+// Whether each history is what the archive has of that log, in the windows planned for it.
+pub spec fn are_fetched(histories: Histories, archive: Archive, needed: Plan) -> Bool {
+  archive.is_in_order() and every source, past in histories {
+    needed.get(source) is some(planned) and is_fetched(past, archive.log(source), planned)
+  }
+}
+
+// The whole of the log that a column reads for this key.
+pub spec fn log_for(column: Column, key: Text, archive: Archive) -> [Record] {
+  if key.is_empty() { return [] }
+  archive.log(Source { service: column.service, series: column.series, key })
+}
+
+pub spec fn is_right_row(row: Row, example: Example, wanted: [Column], archive: Archive) -> Bool {
+  row.fields == example.fields
+    and row.cells.size == wanted.size
+    and example.keys.size == wanted.size
+    and every j, column in wanted {
+      identical(
+        row.cells[j],
+        right_cell(column, example.at, log_for(column, example.keys[j], archive)),
+      )
+    }
+}
+
+pub spec fn is_right_table(
+  built: [Row],
+  given: [Example],
+  wanted: [Column],
+  archive: Archive,
+) -> Bool {
+  built.size == given.size
+    and every i, example in given { is_right_row(built[i], example, wanted, archive) }
+}
+
+spec fn has_log(histories: Histories, column: Column, key: Text) -> Bool {
+  if plan.source_of(column, key) is some(source) { histories.has(source) } else { true }
+}
+
 pub fn build(given: [Example], wanted: [Column], histories: Histories) -> List<Row> {
+  proved require every example in given {
+    example.keys.size == wanted.size
+      and every j, column in wanted { has_log(histories, column, example.keys[j]) }
+  }
+
+  // Any plan that covers these examples gives the same table as the whole logs would.
+  claim every archive: Archive, needed: Plan {
+    if are_fetched(histories, archive, needed) and provides_all(needed, given, wanted) {
+      is_right_table(result, given, wanted, archive)
+    }
+  }
+
   // Every example yields exactly one row, whose cells are worked out at its own moment.
   claim result.size == given.size
   claim every i, example in given {
@@ -30,7 +82,16 @@ pub fn build(given: [Example], wanted: [Column], histories: Histories) -> List<R
   })
 }
 
-fn look_up(column: Column, key: Str, at: Moment, histories: Histories) -> Cell {
+fn look_up(column: Column, key: Text, at: Moment, histories: Histories) -> Cell {
+  proved require has_log(histories, column, key)
+
+  claim never panics
+  claim every archive: Archive, needed: Plan {
+    if are_fetched(histories, archive, needed) and provides(needed, column, key, at) {
+      identical(result, right_cell(column, at, log_for(column, key, archive)))
+    }
+  }
+
   source = plan.source_of(column, key) else return :missing
   past = histories.get(source) else panic("every planned log was fetched")
   cells.cell(column, at, past)
