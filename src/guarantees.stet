@@ -1,9 +1,103 @@
-// The two rules that compare one run with another. A `log` here is all that a service holds about
-// one thing, of which a run fetches just some windows.
-import ./cells { cell }
+// SPEC.md's rules, in its own terms. A `log` here is all that a service holds about one thing, of
+// which a run fetches just some windows.
+import ./api { Archive }
+import ./cells { cell, right_cell }
 import ./columns { Column }
-import ./history { History, Record, fetching_keeps_window, is_fetched }
+import ./examples { Example }
+import ./history {
+  Fact, History, Record, fetching_keeps_window, in_recorded_order, is_fetched, recorded_in,
+  standing,
+}
+import ./plan { Source }
+import ./rows { Row, is_right_table, log_for }
 import ./windows { Window }
+
+spec fn known_at(at: Moment, log: [Record]) -> [Record] {
+  log.filter(record => record.recorded_at <= at)
+}
+
+pub spec data Run { archive: Archive, given: List<Example>, saved: List<Row> }
+
+// Two runs give an example the same row, whatever other examples each had, and however their logs
+// differ after its moment. `run` in main.stet proves `is_right_table` of all that it saves.
+pub proof fn a_row_depends_only_on_its_own_past(
+  wanted: [Column],
+  one: Run,
+  other: Run,
+  i: Int,
+  k: Int,
+) {
+  require is_right_table(one.saved, one.given, wanted, one.archive)
+  require is_right_table(other.saved, other.given, wanted, other.archive)
+  require 0 <= i < one.given.size, 0 <= k < other.given.size, one.given[i] == other.given[k]
+  require every source: Source {
+    at = one.given[i].at
+    identical(known_at(at, one.archive.log(source)), known_at(at, other.archive.log(source)))
+  }
+
+  claim identical(one.saved[i], other.saved[k])
+
+  example = one.given[i]
+  prove every j, column in wanted { identical(one.saved[i].cells[j], other.saved[k].cells[j]) } by {
+    only_the_past_counts(column, example.at, log_for(column, example.keys[j], one.archive))
+    only_the_past_counts(column, example.at, log_for(column, example.keys[j], other.archive))
+  }
+}
+
+proof fn only_the_past_counts(column: Column, at: Moment, log: [Record]) {
+  require log.size <= 1 << 48
+
+  claim identical(right_cell(column, at, log), right_cell(column, at, known_at(at, log)))
+
+  window_is_in_the_past(log, column.window(at))
+}
+
+proof fn window_is_in_the_past(log: [Record], window: Window) {
+  claim identical(recorded_in(known_at(window.end, log), window), recorded_in(log, window))
+
+  if log.size > 0 { window_is_in_the_past(log[..log.size - 1], window) }
+}
+
+// Whether a row at this moment may use the record at `index`: it had arrived and happened, it's
+// young enough, and nothing had replaced it by then.
+spec fn is_usable(column: Column, at: Moment, log: [Record], index: Int) -> Bool {
+  record = log.get(index) else return false
+  record.recorded_at <= at
+    and record.happened_at <= at
+    and at - record.recorded_at <= column.max_age
+    and at - record.happened_at <= column.max_age
+    and every later in index + 1..log.size {
+      log[later].id != record.id or log[later].recorded_at > at
+    }
+}
+
+// The facts behind a cell are those of the usable records that have a value, and no others, though
+// they're found from just the cell's window.
+pub proof fn a_cell_uses_just_the_usable_facts(
+  column: Column,
+  at: Moment,
+  log: [Record],
+  fact: Fact,
+) {
+  require in_recorded_order(log)
+
+  claim (any used in standing(recorded_in(log, column.window(at)), column.window(at)) {
+    identical(used, fact)
+  }) == any index, record in log { is_usable(column, at, log, index) and states(record, fact) }
+
+  if log.size > 0 {
+    a_cell_uses_just_the_usable_facts(column, at, log[1..], fact)
+    window = column.window(at)
+    filter_join(log[..1], log[1..], record => window.start <= record.recorded_at <= window.end)
+    prove every index in 0..log.size - 1 {
+      is_usable(column, at, log[1..], index) == is_usable(column, at, log, index + 1)
+    }
+  }
+}
+
+spec fn states(record: Record, fact: Fact) -> Bool {
+  record.happened_at == fact.happened_at and identical(record.value, some(fact.value))
+}
 
 // Whatever is added to a log after a row's moment, the row's cell stays the same. That includes
 // whether it's stale or missing.
