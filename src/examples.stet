@@ -26,7 +26,29 @@ pub Problem is Shown {
   }
 }
 
+// Whether an example's moment and keys are the fields under their own headings.
+spec fn matches_headings(example: Example, headings: [Text], wanted: [Column]) -> Bool {
+  (any i, field in example.fields {
+    headings.get(i) == moment_heading and parse_moment(field) == example.at
+  })
+    and example.keys.size == wanted.size
+    and every j, column in wanted {
+      any i, field in example.fields { headings.get(i) == column.key and field == example.keys[j] }
+    }
+}
+
+spec fn row_count(text: [u8]) -> Int { csv.table_of(text, ',').size }
+
 pub fn parse(text: Str, wanted: [Column]) -> Sheet {
+  // There's one example for each row of the file after its headings.
+  claim if succeeds {
+    result.examples.size + 1 == row_count(csv.without_bom(text, true))
+  }
+
+  claim if succeeds {
+    every example in result.examples { matches_headings(example, result.headings, wanted) }
+  }
+
   var reader = csv.named_reader(text, ',')
   headings = reader.names
   check_names(headings, wanted)
@@ -35,6 +57,10 @@ pub fn parse(text: Str, wanted: [Column]) -> Sheet {
 
   var examples = List<Example>()
   while reader.next() {
+    invariant reader.separator_byte() == ',' and not reader.is_exact()
+    invariant examples.size + 1 + row_count(reader.remaining())
+      == row_count(csv.without_bom(text, true))
+
     fields = reader.row
     at = parse_moment(fields[moment_position]) else fail Problem.bad_moment(reader.line)
     examples.push(Example { at, fields, keys: key_positions.map(position => fields[position]) })

@@ -105,6 +105,8 @@ pub fn table_csv(headings: [Text], wanted: [Column], built: [Row]) -> Text {
 }
 
 fn cell_text(cell: Cell) -> Text {
+  claim result.is_empty() == (cell is not :value(_))
+
   match cell {
     :value(value) => "{value}"
     :stale | :missing => ""
@@ -113,10 +115,15 @@ fn cell_text(cell: Cell) -> Text {
 
 data Counts { filled: Int, stale: Int, missing: Int }
 
-fn count_cells(column_cells: [Cell]) -> Counts {
-  // Every cell is counted once.
-  claim result.filled + result.stale + result.missing == column_cells.size
+fn count_cells(built: [Row], index: Int) -> Counts {
+  require every row in built { 0 <= index < row.cells.size }
 
+  // Every cell of this column is counted once, as what it is.
+  claim result.filled + result.stale + result.missing == built.size
+  claim result.stale == built.count(row => row.cells[index] is :stale)
+  claim result.missing == built.count(row => row.cells[index] is :missing)
+
+  column_cells = built.map(row => row.cells[index])
   Counts {
     filled: column_cells.count(cell => cell is :value(_)),
     stale: column_cells.count(cell => cell is :stale),
@@ -128,7 +135,7 @@ pub fn counts_csv(wanted: [Column], built: [Row]) -> Text {
   var writer = csv.Writer.for_programs(',', line_ending: :lf)
   writer.write_row(["column", "filled", "stale", "missing"])
   for index, column in wanted {
-    counts = count_cells(built.map(row => row.cells[index]))
+    counts = count_cells(built, index)
     writer.write_row([column.name, "{counts.filled}", "{counts.stale}", "{counts.missing}"])
   }
 
