@@ -121,7 +121,7 @@ fn run(options: Options) {
   claim never uses files except [files.read, io.save, io.write_stdout]
 
   // What's saved is the right table for the examples and columns that were read, if the services'
-  // pages kept to their API. How `table_csv` writes it out is only tested.
+  // pages kept to their API.
   claim before io.save(_, contents, _) {
     any columns.parse returned wanted {
       any examples.parse(_, keyed_for) returned sheet {

@@ -97,11 +97,38 @@ fn look_up(column: Column, key: Text, at: Moment, histories: Histories) -> Cell 
   cells.cell(column, at, past)
 }
 
+spec fn csv_line(texts: [Text]) -> [u8] { csv.format_row(texts, texts.size, ',') + "\n" }
+
 pub fn table_csv(headings: [Text], wanted: [Column], built: [Row]) -> Text {
+  // After the headings, there's one line for each row, in order, and nothing else.
+  claim result
+    == csv_line(all_headings(headings, wanted)) + built.flat_map(row => csv_line(row.texts()))
+
   var writer = csv.Writer.for_programs(',', line_ending: :lf)
-  writer.write_row(headings + wanted.map(column => column.name))
-  for row in built { writer.write_row(row.fields + row.cells.map(cell_text)) }
+  writer.write_row(all_headings(headings, wanted))
+  for done, row in built {
+    invariant writer.pending_text()
+      == csv_line(all_headings(headings, wanted))
+        + built[..done].flat_map(each => csv_line(each.texts()))
+
+    writer.write_row(row.texts())
+  }
+
   writer.take_text()
+}
+
+fn all_headings(headings: [Text], wanted: [Column]) -> List<Text> {
+  claim result.size == headings.size + wanted.size and headings.is_prefix_of(result)
+  claim every j, column in wanted { result[headings.size + j] == column.name }
+
+  headings + wanted.map(column => column.name)
+}
+
+fn Row.texts(self) -> List<Text> {
+  claim result.size == @fields.size + @cells.size and @fields.is_prefix_of(result)
+  claim every j, cell in @cells { result[@fields.size + j] == cell_text(cell) }
+
+  @fields + @cells.map(cell_text)
 }
 
 fn cell_text(cell: Cell) -> Text {

@@ -30,3 +30,7 @@ test "the table repeats each example in its place, and its empty cells are count
 }
 
 expect table_csv(["at", "depot"], [backlog(1h)], []) == "at,depot,backlog\n"
+
+test "a value is written so that it reads back exactly" (value: history.Value) {
+  expect cell_text(:value(value)).to_float() == value
+}
