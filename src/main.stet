@@ -115,6 +115,10 @@ fn read_input(file: cli.File, out: cli.File) -> Text {
   io.read_text(file.path())
 }
 
+// The claims on `run` cover the whole program, since there's no other way to save or to fetch.
+claim never uses files except [files.read, run]
+claim never uses network except [service.Client.search, service.Client.first_page]
+
 fn run(options: Options) {
   // Nothing is written until every log has been fetched.
   claim before io.save(_, _, _) { Services.fetch_all returned _ }
@@ -170,6 +174,8 @@ fn run(options: Options) {
 }
 
 fn main() -> u8 {
+  claim if run failed _ { result != 0 }
+
   options = cli.read<Options>("known-then") catch e { return cli.report(e) }
   run(options) catch failure {
     return match failure {

@@ -1,6 +1,7 @@
 // These tests run the real main against two fake services, on a simulated disk and network.
 import server/scenarios {
-  CommandResult, Peers, checkpoint, peer_address, read_file, run_command, set_peer, write_file,
+  CommandResult, Peers, check_all_or_nothing, checkpoint, peer_address, read_file, run_command,
+  set_peer, write_file,
 }
 import ./fake_services { Entry, FakeServices, Logged, entry_of }
 import ./helpers { record }
@@ -128,6 +129,18 @@ test "whatever fails, the table is whole or untouched" {
     outcome = simulate(() => run_command(command))
     saved = read_file("table.csv")
     expect saved == sample_table or (outcome.exit_code != 0 and saved == "an earlier table")
+  })
+}
+
+test "a kill, a power cut or a failing disk never leaves part of a table" {
+  with_sample(() => check_all_or_nothing(command))
+}
+
+test "a table that can't be saved has no counts" {
+  with_sample(() => {
+    outcome = run_command("examples.csv columns.json --out nowhere/table.csv")
+    expect outcome.exit_code == 1 and outcome.stdout == ""
+    expect outcome.stderr.contains("can't save the table")
   })
 }
 

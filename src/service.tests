@@ -19,6 +19,8 @@ fn page(entries: [Text], next: Str = "null") -> Text {
 
 // Returns the history that these replies give, and the addresses that were called.
 fn fetch_from(bodies: [Text], planned: [Window]) -> (History, List<Text>) {
+  proved require are_apart(planned)
+
   var http = web.FakeHttp { replies: bodies.map(body => web.reply(200, body)) }
   past = with Http = edit http { Client.new("https://depots.example").fetch(source, planned) }
   (past, http.sent.map(call => "{call.url}"))
