@@ -39,6 +39,7 @@ pub proof fn a_row_depends_only_on_its_own_past(
 
   example = one.given[i]
   prove every j, column in wanted { identical(one.saved[i].cells[j], other.saved[k].cells[j]) } by {
+    // Each run's cell is the one that their shared past gives.
     only_the_past_counts(column, example.at, log_for(column, example.keys[j], one.archive))
     only_the_past_counts(column, example.at, log_for(column, example.keys[j], other.archive))
   }
@@ -87,8 +88,6 @@ pub proof fn a_cell_uses_just_the_usable_facts(
 
   if log.size > 0 {
     a_cell_uses_just_the_usable_facts(column, at, log[1..], fact)
-    window = column.window(at)
-    filter_join(log[..1], log[1..], record => window.start <= record.recorded_at <= window.end)
     prove every index in 0..log.size - 1 {
       is_usable(column, at, log[1..], index) == is_usable(column, at, log, index + 1)
     }
