@@ -51,28 +51,57 @@ start of that day in UTC. Every field is copied to the table.
 - Each series and key has an append-only log, which is sent in the order that it was recorded. An
   unknown key has an empty one.
 - `recorded_after` is exclusive and `recorded_through` is inclusive. Either may be left out.
-- `next` is the following page's `cursor`, or null on the last page. Only the last may be empty.
+- `next` is the following page's `cursor`, or null on the last page. Only the last may be empty. A
+  page with no `next` fails the run.
 - A later record with the same `id` corrects that fact's value or `happened_at`. A null value
   withdraws the fact.
 
 ## What's proved and what's tested
 
-Proved of cells and rows, given that what was fetched is what the logs hold for the planned ranges:
-- Nothing recorded after a row's moment can change a cell, nor can what's fetched for other examples
-  (src/guarantees.stet).
+### Proved
+The proofs about the saved rows assume that the services keep to that API, as src/api.stet states
+it: all of a run's pages agree with one set of ordered logs, and none skips or repeats a record. A
+log that grows inside a range while that's being fetched may not meet this. Given that:
+- Each saved cell is what the whole log of its column's service and series, and its example's key,
+  gives at its row's moment. That covers planning, paging and building the rows (`run` in
+  src/main.stet).
+- Two runs give an example the same row, whatever other examples they have, and whatever was
+  recorded after its moment (src/guarantees.stet).
 - A cell's value comes from just the facts that stood at its moment, as last corrected, and were no
-  older than `max_age`. It's empty exactly when there are none.
+  older than `max_age`. It's empty exactly when there are none, and is then stale exactly when a
+  record that's too old had arrived.
+- `minimum` and `maximum` are the least and greatest of those values. `latest` is the last fact to
+  happen, and a tie goes to the later record. `average` is their floating-point sum over their
+  number, with no bound proved on its rounding.
+
+These are proved whatever the services send:
+- There are as many examples as the file has rows, and each one's moment and keys come from its
+  fields under the right headings.
+- Every example yields exactly one row, in order, with its own fields. The CSV has just the headings
+  and those rows, and a cell's text is empty exactly when it has no value.
 - The planned ranges cover all that each cell needs, and those of one log don't overlap.
-- Every example yields exactly one row, in order, with its own fields and its own moment.
+- The table isn't saved until the fetching has succeeded, and a log's fetch doesn't succeed if one
+  of its pages was refused or couldn't be had.
+- The counts are taken from the rows that were saved, and count each of a column's cells once.
 
-It's also proved that the table isn't saved until the fetching has succeeded.
+No proof says that a run succeeds. The tests show that.
 
-Checked on every run: that a service's records are in order and in the range asked for, and that its
-cursors don't repeat. A service is trusted to leave no record out, and not to backdate `recorded_at`.
+### Checked on every run
+Each page has a `next`, and only the last is empty. A service's records are in order and in the range
+asked for, its cursors don't repeat, and a log doesn't begin after a record that it sent. A service
+is trusted to leave no record out, and not to backdate `recorded_at`.
 
-Only tested: reading the two files, choosing each cell's log, paging and retrying, the summaries'
-arithmetic, writing the CSV and the counts, and that a failure leaves the table whole or untouched.
-The whole command is compared with a plain model, and run under simulated faults.
+### Only tested
+- Turning a search into a URL, turning a reply's JSON into records, rounding their times, retrying,
+  and which address each service has.
+- Reading the two files: the column definitions, the text and order of the examples' fields, and what
+  moment a timestamp means.
+- How a number is written, the text of the counts, the messages and the exit codes.
+- That a kill, a power cut or a failing disk leaves the table whole or untouched.
+
+The whole command is compared with a plain model, on several series, key headings and time zones,
+and on records a microsecond or a nanosecond from either end of a window. It's also run under
+simulated faults, and on real sockets.
 
 ## Size
 Everything is held in memory, and a cell takes time in proportion to the records in its window.
