@@ -25,8 +25,8 @@
 - A fact recorded ahead of time isn't used until it happens, and ages from when it was recorded.
 - `latest` is the last fact to happen. A tie goes to the one whose record is later in the log, as
   does a tie between two versions of a fact.
-- `average` gives each fact the same weight. It's added up in floating point, so its last digits
-  may be off, as when three facts of 0.1 give 0.10000000000000002.
+- `average` gives each fact the same weight. It's added up in floating point, so its last
+  digits may be off, as when three facts of 0.1 give 0.10000000000000002.
 - Times are compared to the microsecond. A finer `recorded_at` is rounded up, and other times down.
 - Values are 64-bit floats. One beyond ±1e100 fails the run, so that no average can overflow.
 - An example with an empty key has missing cells. Keys are otherwise sent exactly as written.

@@ -74,7 +74,7 @@ log that grows inside a range while that's being fetched may not meet this. Give
   happen, and a tie goes to the later record. `average` is their floating-point sum over their
   number, with no bound proved on its rounding.
 
-These are proved whatever the services send:
+Each of these is proved of the step that does it, whatever the services send:
 - There are as many examples as the file has rows, and each one's moment and keys come from its
   fields under the right headings.
 - Every example yields exactly one row, in order, with its own fields. The CSV has just the headings
@@ -87,15 +87,15 @@ These are proved whatever the services send:
 No proof says that a run succeeds. The tests show that.
 
 ### Checked on every run
-Each page has a `next`, and only the last is empty. A service's records are in order and in the range
-asked for, its cursors don't repeat, and a log doesn't begin after a record that it sent. A service
-is trusted to leave no record out, and not to backdate `recorded_at`.
+Each page has a `next`, and only the last is empty. A service's records are in order and in the
+range asked for, its cursors don't repeat, and a log doesn't begin after a record that it sent. A
+service is trusted to leave no record out, and not to backdate `recorded_at`.
 
 ### Only tested
 - Turning a search into a URL, turning a reply's JSON into records, rounding their times, retrying,
   and which address each service has.
-- Reading the two files: the column definitions, the text and order of the examples' fields, and what
-  moment a timestamp means.
+- Reading the two files: the column definitions, the text and order of the examples' fields, and
+  what moment a timestamp means.
 - How a number is written, the text of the counts, the messages and the exit codes.
 - That a kill, a power cut or a failing disk leaves the table whole or untouched.
 
