@@ -288,3 +288,20 @@ test "the model agrees on a record within a microsecond of either end of a windo
     }),
   )
 }
+
+test "a row in a leap second doesn't get what was recorded after it" {
+  entry = Entry {
+    id: "a",
+    happened_at: "2016-12-31T23:00:00Z",
+    recorded_at: "2017-01-01T00:00:00.2Z",
+    value: 7.0,
+  }
+
+  Peers.append(Logged { service: :depots, series: "backlog", key: "north", entry })
+  with_services(() => {
+    write_file("columns.json", sample_columns)
+    write_file("examples.csv", "at,depot\n2016-12-31T23:59:60.5Z,north\n")
+    expect run_command(command).exit_code == 0
+    expect read_file("table.csv") == "at,depot,backlog,delay\n2016-12-31T23:59:60.5Z,north,,\n"
+  })
+}
