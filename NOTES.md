@@ -27,7 +27,8 @@
   does a tie between two versions of a fact.
 - `average` gives each fact the same weight. It's added up in floating point, so its last
   digits may be off, as when three facts of 0.1 give 0.10000000000000002.
-- Times are compared to the microsecond. A finer `recorded_at` is rounded up, and other times down.
+- Times are compared to the microsecond. A `recorded_at` that's finer, or in a leap second, is
+  rounded up, and other times down. So a record from exactly such a moment isn't yet known at it.
 - Values are 64-bit floats. One beyond ±1e100 fails the run, so that no average can overflow.
 - An example with an empty key has missing cells. Keys are otherwise sent exactly as written.
 - An example that can't be read fails the run, as does a time of day with no offset. Blank lines are

@@ -2,6 +2,7 @@
 import csv
 import time
 import ./columns { Column }
+import ./stamps { Stamp }
 
 const moment_heading = "at"
 
@@ -83,5 +84,6 @@ fn position_of(heading: Str, headings: [Text]) -> Int {
 
 // A bare date means its start in UTC, so that nothing learned later that day gets in.
 fn parse_moment(text: Str) -> Moment? {
-  time.parse(text) else time.Date.parse(text)?.start_of_day()
+  if Stamp.of(text) is some(stamp) { return stamps.rounded_down(stamp) }
+  time.Date.parse(text)?.start_of_day()
 }

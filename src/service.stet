@@ -5,6 +5,7 @@ import web
 import ./api { Archive, Page }
 import ./history { History, Record, Value, in_recorded_order, is_fetched, recorded_in }
 import ./plan { Source }
+import ./stamps { Stamp }
 import ./windows { Window, are_apart, covers }
 
 const page_size = 1000
@@ -167,24 +168,14 @@ data Reply is Json { records: List<Entry>, next: Text?? }
   where next is not none, "needs a next, or null"
 
 // Only an explicit null withdraws a fact, so that a misnamed field can't empty the whole table.
-data Entry is Json {
-  id: Text,
-  happened_at: time.Timestamp,
-  recorded_at: time.Timestamp,
-  value: Value??,
-} where value is not none, "needs a value, or null"
+data Entry is Json { id: Text, happened_at: Stamp, recorded_at: Stamp, value: Value?? }
+  where value is not none, "needs a value, or null"
 
 fn Entry.record(self) -> Record {
   Record {
     id: @id,
-    happened_at: @happened_at.moment(),
-    recorded_at: rounded_up(@recorded_at),
+    happened_at: stamps.rounded_down(@happened_at),
+    recorded_at: stamps.rounded_up(@recorded_at),  // so that it never seems to come earlier
     value: @value else panic("an Entry has a value, or null"),
   }
-}
-
-// A Moment has no nanoseconds. Dropping them would let in a record from just after a row's moment.
-fn rounded_up(timestamp: time.Timestamp) -> Moment {
-  moment = timestamp.moment()
-  if time.Timestamp.of(moment) < timestamp { moment + 1us } else { moment }
 }

@@ -50,12 +50,6 @@ test "a window that reaches back before the year 0 has no lower bound" {
   expect not calls[0].contains("recorded_after")
 }
 
-test "a record from a nanosecond after a moment counts as later" {
-  expect rounded_up(time.Timestamp.parse("1970-01-01T01:00:00.000000001Z")) == hour(1) + 1us
-  expect rounded_up(time.Timestamp.parse("1969-12-31T23:59:59.999999999Z")) == hour(0)
-  expect rounded_up(time.Timestamp.parse("1970-01-01T01:00:00Z")) == hour(1)
-}
-
 test "records that are out of order or out of range are refused" {
   backward = [page([entry("a", 3)], `"2"`), page([entry("b", 2)]), page([entry("b", 2)])]
   expect fetch_from(backward, [hours(0, 5)]) fails BadReply.out_of_order
@@ -75,6 +69,7 @@ test "a page that can't be read isn't taken for an empty one" {
     page([entry("a", 1, `"many"`)]),
     page([entry("a", 1)]).replace("value", "amount"),
     page([entry("a", 1)]).replace("recorded_at", "seen"),
+    page([entry("a", 1)]).replace("T01:00:00.000Z", ""),
   )
   expect fetch_from([body, page([])], [hours(0, 5)]) fails error.Error { .. }
 }
