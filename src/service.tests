@@ -101,3 +101,8 @@ test "a log may get its first record while it's being fetched" {
   (past, _) = fetch_from([page([]), page([entry("a", 6)])], [hours(0, 5)])
   expect past.records.is_empty() and past.began_at == hour(6)
 }
+
+test "two ids that end in different halves of an emoji aren't taken for one fact" {
+  both = page([entry(`parcel \ud83d`, 1), entry(`parcel \ud83e`, 2)])
+  expect fetch_from([both, both], [hours(0, 5)]) fails error.Error { .. }
+}
