@@ -30,6 +30,7 @@
 - Times are compared to the microsecond. A `recorded_at` that's finer, or in a leap second, is
   rounded up, and other times down. So a record from exactly such a moment isn't yet known at it.
 - Values are 64-bit floats. One beyond ±1e100 fails the run, so that no average can overflow.
+- An id or a cursor with half of a surrogate pair, such as a lone `\ud83d`, fails the run.
 - An example with an empty key has missing cells. Keys are otherwise sent exactly as written.
 - An example that can't be read fails the run, as does a time of day with no offset. Blank lines are
   skipped.

@@ -1,5 +1,5 @@
 // The client for a history service. Both services have the API that README.md describes.
-import json { Json }
+import json { Json, RawJson }
 import time
 import web
 import ./api { Archive, Page }
@@ -153,7 +153,7 @@ fn address_of(source: Source) -> Url { "/records?series={source.series}&key={sou
 
 fn Client.get_page(self, address: Url) -> Page {
   reply = @api.get_json<Reply>(address)
-  next = reply.next else panic("a Reply has a next, or null")
+  next = exact_text(reply.next else panic("a Reply has a next, or null"))
   if reply.records.is_empty() and next is not none { fail BadReply.endless_pages }
   Page { records: reply.records.map(entry => entry.record()), next }
 }
@@ -163,17 +163,27 @@ fn just_before(start: Moment) -> Text? {
   if start <= Moment.from_ms(time.min_millis) { none } else { time.format(start - 1us) }
 }
 
+// Returns none unless this is a string of whole characters. Reading it as a Text would take any
+// half of a surrogate pair for U+FFFD, so two ids or cursors could read alike.
+fn exact_text(written: RawJson) -> Text? {
+  if json.has_lone_surrogate(written.text()) { none } else { json.unquote(written.text()) }
+}
+
+type Id = RawJson where exact_text(it) is not none, "must be a string of whole characters"
+
 // Only an explicit null ends the pages, so that a misnamed cursor can't cut a log short.
-data Reply is Json { records: List<Entry>, next: Text?? }
-  where next is not none, "needs a next, or null"
+data Reply is Json { records: List<Entry>, next: RawJson? }
+  where next is not none, "needs a next, or null",
+    next is some(written) and (written.text() == "null" or exact_text(written) is not none),
+    "needs a next that's a string of whole characters, or null"
 
 // Only an explicit null withdraws a fact, so that a misnamed field can't empty the whole table.
-data Entry is Json { id: Text, happened_at: Stamp, recorded_at: Stamp, value: Value?? }
+data Entry is Json { id: Id, happened_at: Stamp, recorded_at: Stamp, value: Value?? }
   where value is not none, "needs a value, or null"
 
 fn Entry.record(self) -> Record {
   Record {
-    id: @id,
+    id: exact_text(@id) else panic("an Id is an exact text"),
     happened_at: stamps.rounded_down(@happened_at),
     recorded_at: stamps.rounded_up(@recorded_at),  // so that it never seems to come earlier
     value: @value else panic("an Entry has a value, or null"),
