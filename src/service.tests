@@ -142,3 +142,18 @@ test "an id or a cursor is read exactly or refused, and other fields may hold an
   expect fetch_from(with_id, [hours(0, 5)]).0.records[0].id == meant
   expect fetch_from(with_cursor, [hours(0, 5)]).1[1].ends_with("&cursor={meant.percent_encode()}")
 }
+
+// Returns whether a fetch succeeds if these results come before the right ones, and its calls.
+fn fetch_after(failures: [web.SendResult]) -> (Bool, Int) {
+  right = web.reply(200, page([entry("a", 1)]))
+  var http = web.FakeHttp { replies: failures + [right, right] }
+  past: History? = with Http = edit http {
+    Client.new("https://depots.example").fetch(source, [hours(0, 5)]) catch _ { none }
+  }
+
+  (past?.records == [record("a", 0, 1, 1.0)], http.sent.size)
+}
+
+test "a call that the service timed out is made again" {
+  expect fetch_after([web.reply(408)]) == (true, 3)
+}
