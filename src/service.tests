@@ -157,3 +157,36 @@ fn fetch_after(failures: [web.SendResult]) -> (Bool, Int) {
 test "a call that the service timed out is made again" {
   expect fetch_after([web.reply(408)]) == (true, 3)
 }
+
+fn expect_five_tries(failure: web.SendResult) {
+  expect fetch_after(List.filled(4, failure)) == (true, 6)
+  expect fetch_after(List.filled(5, failure)) == (false, 5)
+}
+
+test "a status gets five tries if it blames the service or the timing, and one if it blames the call" {
+  status = u16(each(300..600))
+  if status is 408 | 425 | 429 | 500..=599 {
+    expect_five_tries(web.reply(status))
+  } else {
+    expect fetch_after([web.reply(status)]) == (false, 1)
+  }
+}
+
+test "a call that's lost or cut short gets five tries" {
+  expect_five_tries(
+    each(web.SendResult.timed_out, :lost(:no_response), :truncated(200, :ended_early))
+  )
+}
+
+test "a page with no length gets five tries wherever it breaks off, and one if it's whole" {
+  whole = page([entry("a", 1)])
+  size = each(0..=whole.size)
+  sent = web.SendResult.response(web.Response {
+    status: 200,
+    body: copy whole.bytes[..size],
+    maybe_truncated: true,
+    may_have_dropped: true,
+  })
+
+  if size < whole.size { expect_five_tries(sent) } else { expect fetch_after([sent]) == (true, 2) }
+}
