@@ -35,7 +35,8 @@
 - An example that can't be read fails the run, as does a time of day with no offset. Blank lines are
   skipped.
 - A column's name can't repeat another heading, and `--out` can't be one of the inputs.
-- Up to 8 calls run at once. Each gets 30 s, and up to 5 tries if its failure may be temporary. A 404
-  is a failure, and not an empty log.
+- Up to 8 calls run at once. Each gets 30 s, and up to 5 tries if it's lost, is cut short or gets a
+  408, 425, 429 or 5xx. Retry-After is obeyed for up to 160 s a call, and beyond that the run fails.
+  A 404 is a failure, and not an empty log. A page of over 16 MiB is refused as incomplete.
 - Besides its ranges, each log is asked for its first record, to tell stale cells from missing ones.
   The run fails if the service then has none, or gives one that's later than a record that it sent.

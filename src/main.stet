@@ -43,7 +43,9 @@ fn Services.fetch(self, source: Source, planned: [Window]) -> History {
 
   // No failed call, and no page that was refused, is passed over.
   claim if succeeds {
-    web.Client.get_json never failed and service.Client.get_page never failed
+    web.SendResult.require_success never failed
+      and web.Response.parse_json never failed
+      and service.Client.get_page never failed
   }
 
   // Each log is asked of its own service.

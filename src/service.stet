@@ -12,11 +12,7 @@ const page_size = 1000
 
 pub type Client { api: web.Client }
 
-// Every call only reads, so one that fails can simply be made again.
-pub fn Client.new(url: Url) -> Client {
-  retry = web.Retry { max_attempts: 5, first_delay: 250ms, statuses: [429, 500, 502, 503, 504] }
-  Client { api: web.Client { site: web.site(url), timeout: 30s, retry } }
-}
+pub fn Client.new(url: Url) -> Client { Client { api: web.Client { site: web.site(url) } } }
 
 // A service that does one of these can't be trusted to have sent everything.
 pub type BadReply = out_of_order | out_of_range | endless_pages | wrong_first_record
@@ -152,10 +148,38 @@ fn Client.first_page(self, source: Source) -> Page {
 fn address_of(source: Source) -> Url { "/records?series={source.series}&key={source.key}" }
 
 fn Client.get_page(self, address: Url) -> Page {
-  reply = @api.get_json<Reply>(address)
+  reply = @get(address).parse_json<Reply>()
   next = exact_text(reply.next else panic("a Reply has a next, or null"))
   if reply.records.is_empty() and next is not none { fail BadReply.endless_pages }
   Page { records: reply.records.map(entry => entry.record()), next }
+}
+
+// Every call only reads, so one that fails can simply be made again.
+const retry = web.Retry {
+  max_attempts: 5,
+  first_delay: 250ms,
+  statuses: [408, 425, 429] + List.filled_by(100, offset => u16(500 + offset)),
+  retry_truncated: true,
+}
+
+fn Client.get(self, address: Url) -> web.Response {
+  call = web.Request {
+    headers: [("accept", "application/json")],
+    timeout: 30s,
+    decompress: true,
+    truncate_body: true,  // so that an error whose body breaks off is retried by its status
+  }
+
+  web.with_retries(call, retry, () => noticing_cuts(@api.send(address, call))).require_success(call)
+}
+
+// If a server gives no length, only the JSON shows whether all of it came.
+fn noticing_cuts(take sent: web.SendResult) -> web.SendResult {
+  if sent is :response(response) and response.ok() and response.maybe_truncated {
+    _ = response.json() catch _ { return :truncated(response.status, :ended_early) }
+  }
+
+  sent
 }
 
 // Returns none if that's before the year 0, where timestamps begin.
