@@ -104,6 +104,9 @@ and on records a microsecond or a nanosecond from either end of a window. It's a
 simulated faults, and on real sockets.
 
 ## Size
-Everything is held in memory, and a cell takes time in proportion to the records in its window.
-100,000 examples over 260,000 records took about a second. Ten times as many of each took 42 s and
-600 MB.
+Everything is held in memory. 100,000 examples over 260,000 records took about a second. Ten times
+as many of each took 35 s and 630 MB.
+
+An `average`, `minimum` or `maximum` takes time in proportion to the records in its window. A
+`latest` only passes over those that are newer than its answer but can't be used, such as withdrawn
+ones, so a long `max_age` costs it little.

@@ -55,40 +55,22 @@ pub fn cell(column: Column, at: Moment, past: History) -> Cell {
   }
 
   window = column.window(at)
-  if summarize(column.summary, past.facts(window)) is some(value) { return :value(value) }
+  if summarize(column.summary, past, window) is some(value) { return :value(value) }
   if past.has_older_record(window) { :stale } else { :missing }
 }
 
-fn summarize(summary: Summary, facts: [Fact]) -> F64? {
-  claim (result is none) == facts.is_empty()
-  claim identical(result, summary_of(summary, facts))
+fn summarize(summary: Summary, past: History, window: Window) -> F64? {
+  claim (result is none) == past.facts(window).is_empty()
+  claim identical(result, summary_of(summary, past.facts(window)))
 
   match summary {
-    :latest => latest(facts)?.value
-    :average => if facts.is_empty() {
-      none
-    } else {
-      facts.sum(fact => fact.value) / F64(facts.size)
-    }
-    :minimum => facts.min_by(fact => fact.value)?.value
-    :maximum => facts.max_by(fact => fact.value)?.value
+    :latest => past.latest(window)?.value
+    :average => average(past.facts(window))
+    :minimum => past.facts(window).min_by(fact => fact.value)?.value
+    :maximum => past.facts(window).max_by(fact => fact.value)?.value
   }
 }
 
-// Of facts that happened at the same time, the one that was recorded or corrected last wins.
-fn latest(facts: [Fact]) -> Fact? {
-  claim (result is none) == facts.is_empty()
-  claim if result is some(chosen) {
-    (any i, fact in facts {
-      identical(fact, chosen)
-        and every later in facts[i + 1..] { later.happened_at < chosen.happened_at }
-    }) and every fact in facts { fact.happened_at <= chosen.happened_at }
-  }
-
-  var newest: Fact = try facts.first()
-  for fact in facts {
-    if fact.happened_at >= newest.happened_at { newest = fact }
-  }
-
-  newest
+fn average(facts: [Fact]) -> F64? {
+  if facts.is_empty() { none } else { facts.sum(fact => fact.value) / F64(facts.size) }
 }

@@ -1,4 +1,7 @@
 // What a service has recorded about one thing, and which of its facts stood at a given moment.
+part latest
+
+import ./tournament { beats, is_tournament }
 import ./windows { Window, covers }
 
 // This range keeps any total of a column's values finite.
@@ -45,10 +48,12 @@ pub type History {
   pub readonly records: List<Record>,
   pub readonly began_at: Moment?,  // when the whole log's first record was recorded
   next_versions: List<Int>,        // many cells read a record, so its correction is found just once
+  winners: List<Int>,              // a tournament of the records, by when they happened
 }
   claim in_recorded_order(@records)
   claim @next_versions.size == @records.size
   claim every i in 0..@records.size { is_next_version(@records, i, @next_versions[i]) }
+  claim @winners.size == @records.size and is_tournament(@winners, @records, 0)
 
 // Whether `past` is what a service with this log gives for these windows.
 pub spec fn is_fetched(past: History, log: [Record], fetched: [Window]) -> Bool {
@@ -68,7 +73,8 @@ pub fn History.of(take records: List<Record>, began_at: Moment?) -> History? {
   }
 
   next_versions = find_next_versions(records)
-  History { records, began_at, next_versions }
+  winners = tournament.play(records)
+  History { records, began_at, next_versions, winners }
 }
 
 fn find_next_versions(records: [Record]) -> List<Int> {
@@ -103,14 +109,19 @@ pub fn History.facts(self, window: Window) -> List<Fact> {
       standing(@records[start..end], window),
     )
 
-    record = @records[index]
-    was_corrected = @next_versions[index] < end
-    if not was_corrected and window.has(record.happened_at) and record.value is some(value) {
-      facts.push(Fact { happened_at: record.happened_at, value })
-    }
+    if @fact_at(index, end, window) is some(fact) { facts.push(fact) }
   }
 
   facts
+}
+
+// Returns the record's fact, if it happened in the window and nothing before `end` replaced it.
+fn History.fact_at(self, index: Int, end: Int, window: Window) -> Fact? {
+  proved require 0 <= index < @records.size
+
+  record = @records[index]
+  if @next_versions[index] < end or not window.has(record.happened_at) { return none }
+  Fact { happened_at: record.happened_at, value: try record.value }
 }
 
 // Returns whether, by the window's end, a record had arrived that's too old for the window.

@@ -85,7 +85,7 @@ pub fn build(given: [Example], wanted: [Column], histories: Histories) -> List<R
 fn look_up(column: Column, key: Text, at: Moment, histories: Histories) -> Cell {
   proved require has_log(histories, column, key)
 
-  claim never panics
+  claim never panics except ["deep recursion"]  // A tournament is halved at each level.
   claim every archive: Archive, needed: Plan {
     if are_fetched(histories, archive, needed) and provides(needed, column, key, at) {
       identical(result, right_cell(column, at, log_for(column, key, archive)))
