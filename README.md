@@ -96,7 +96,7 @@ service is trusted to leave no record out, and not to backdate `recorded_at`.
   and which address each service has.
 - Reading the two files: the column definitions, the text and order of the examples' fields, and
   what moment a timestamp means.
-- How a number is written, the text of the counts, the messages and the exit codes.
+- How a number is written, the order of a line's three counts, the messages and the exit codes.
 - That a kill, a power cut or a failing disk leaves the table whole or untouched.
 
 The whole command is compared with a plain model, on several series, key headings and time zones,

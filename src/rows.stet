@@ -158,12 +158,26 @@ fn count_cells(built: [Row], index: Int) -> Counts {
   }
 }
 
+fn Counts.texts(self, name: Text) -> List<Text> { [name, "{@filled}", "{@stale}", "{@missing}"] }
+
+const counts_headings: List<Text> = ["column", "filled", "stale", "missing"]
+
 pub fn counts_csv(wanted: [Column], built: [Row]) -> Text {
+  require every row in built { row.cells.size == wanted.size }
+
+  // After the headings, each column has a line that counts its own cells, in all of the rows.
+  claim result
+    == csv_line(counts_headings) + range_list(0, wanted.size)
+      .flat_map(j => csv_line(count_cells(built, j).texts(wanted[j].name)))
+
   var writer = csv.Writer.for_programs(',', line_ending: :lf)
-  writer.write_row(["column", "filled", "stale", "missing"])
+  writer.write_row(counts_headings)
   for index, column in wanted {
-    counts = count_cells(built, index)
-    writer.write_row([column.name, "{counts.filled}", "{counts.stale}", "{counts.missing}"])
+    invariant writer.pending_text()
+      == csv_line(counts_headings)
+        + range_list(0, index).flat_map(j => csv_line(count_cells(built, j).texts(wanted[j].name)))
+
+    writer.write_row(count_cells(built, index).texts(column.name))
   }
 
   writer.take_text()
