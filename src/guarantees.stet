@@ -118,6 +118,8 @@ pub proof fn later_records_change_nothing(
   window = column.window(at)
   fetching_keeps_window(log, fetched, window)
   fetching_keeps_window(log + later, fetched, window)
+
+  // The window's records are the log's and then the later ones', of which it has none.
   filter_join(log, later, record => window.start <= record.recorded_at <= window.end)
   filter_none(later, record => window.start <= record.recorded_at <= window.end)
 }

@@ -97,7 +97,6 @@ proof fn latest_record_has_latest_fact(past: History, search: Search, found: Int
   )
 
   if search.start < search.end {
-    first_record_adds_its_fact(past, search)
     rest = Search { ..search, start: search.start + 1 }
     if found == search.start {
       facts_are_older(past, rest, past.records[search.start].happened_at)
@@ -119,20 +118,6 @@ proof fn facts_are_older(past: History, search: Search, moment: Moment) {
   }
 
   if search.start < search.end {
-    first_record_adds_its_fact(past, search)
     facts_are_older(past, Search { ..search, start: search.start + 1 }, moment)
   }
-}
-
-proof fn first_record_adds_its_fact(past: History, search: Search) {
-  require 0 <= search.start < search.end <= past.records.size
-
-  claim identical(
-    standing(past.records[search.start..search.end], search.window),
-    if past.fact_at(search.start, search.end, search.window) is some(fact) {
-      [fact] + standing(past.records[search.start + 1..search.end], search.window)
-    } else {
-      standing(past.records[search.start + 1..search.end], search.window)
-    },
-  )
 }
