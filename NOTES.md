@@ -10,6 +10,17 @@
   Otherwise it's *missing*.
 - **Should an example dated in the future be refused?** It gets a row like any other, so its values
   may change in a later run, as more facts arrive.
+- **Should a fact that's recorded ahead of time age from its record?** It does. With a `max_age` of
+  12h, one that happened an hour ago but was recorded two days ago isn't used, and `latest` gives an
+  older fact. Aging it from when it happened would mean fetching each log from its start.
+- **Does `average` have to be exact, or quick over long windows?** It's neither. It's rounded as
+  described below, and 100,000 examples averaging 90 days of one log of 260,000 records take 24 s.
+  An exact running sum could mend both, and would change some values' last digits.
+- **May the gaps between ranges be fetched too?** They aren't, and one log's ranges are fetched one
+  after another. So with a `max_age` of 5m, 3,000 scattered examples take about 2,900 calls, or a
+  minute at 20 ms each, where the whole log is 263 pages.
+- **Can a service say how many records a search has?** Nothing shows that one was left out, so the
+  cell is then wrong or empty with no warning. A total on the last page would show a lost page.
 
 ## Rules that always hold
 1. No cell uses a fact or a correction that was recorded after its row's moment.
@@ -25,8 +36,8 @@
 - A fact recorded ahead of time isn't used until it happens, and ages from when it was recorded.
 - `latest` is the last fact to happen. A tie goes to the one whose record is later in the log, as
   does a tie between two versions of a fact.
-- `average` gives each fact the same weight. It's added up in floating point, so its last
-  digits may be off, as when three facts of 0.1 give 0.10000000000000002.
+- `average` gives each fact the same weight. It's added up in floating point, so three facts of 0.1
+  give 0.10000000000000002, and small values can vanish beside huge ones: 1e16, 1 and -1e16 give 0.
 - Times are compared to the microsecond. A `recorded_at` that's finer, or in a leap second, is
   rounded up, and other times down. So a record from exactly such a moment isn't yet known at it.
 - Values are 64-bit floats. One beyond ±1e100 fails the run, so that no average can overflow.

@@ -40,6 +40,8 @@ start of that day in UTC. Every field is copied to the table.
 | `summary` | `latest`, `average`, `minimum` or `maximum` |
 | `max_age` | how old a fact may be at the row's moment and still be used, such as `90m` or `7d` |
 
+A fact's age counts from when it happened, or from when it was recorded if that was earlier.
+
 ## What a service has to provide
 
     GET /records?series=backlog&key=north&recorded_after=…&recorded_through=…&limit=1000&cursor=…
@@ -100,8 +102,8 @@ service is trusted to leave no record out, and not to backdate `recorded_at`.
 - That a kill, a power cut or a failing disk leaves the table whole or untouched.
 
 The whole command is compared with a plain model, on several series, key headings and time zones,
-and on records a microsecond or a nanosecond from either end of a window. It's also run under
-simulated faults, and on real sockets.
+and on records a microsecond or a nanosecond from either end of a window. It's also run across
+a leap second, under simulated faults, and on real sockets.
 
 ## Size
 Everything is held in memory. 100,000 examples over 260,000 records took about a second. Ten times
