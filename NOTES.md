@@ -1,39 +1,35 @@
 # Notes
 
 ## Open questions
-- **What do the two services speak?** SPEC.md gives no API. This program takes them to be "depots"
-  and "deliveries", each an append-only log that's searched by when its records were *recorded*,
-  with no credentials. Searching by when facts *happened* would miss a correction that moves a fact
-  out of the range, unless another example chanced to fetch it.
-- **Are stale and empty cells one count or two?** Both are given. An empty cell is *stale* if a
-  record too old for its column had arrived by the row's moment, even one that was withdrawn since.
-  Otherwise it's *missing*.
-- **Should an example dated in the future be refused?** It gets a row like any other, so its values
-  may change in a later run, as more facts arrive.
-- **Should a fact that's recorded ahead of time age from its record?** It does. With a `max_age` of
-  12h, one that happened an hour ago but was recorded two days ago isn't used, and `latest` gives an
-  older fact. Aging it from when it happened would mean fetching each log from its start.
-- **Does `average` have to be exact, or quick over long windows?** It's neither. It's rounded as
-  described below, and 100,000 examples averaging 90 days of one log of 260,000 records take 24 s.
-  An exact running sum could mend both, and would change some values' last digits.
-- **May the gaps between ranges be fetched too?** They aren't, and one log's ranges are fetched one
-  after another. So with a `max_age` of 5m, 3,000 scattered examples take about 2,900 calls, or a
-  minute at 20 ms each, where the whole log is 263 pages.
-- **Can a service say how many records a search has?** Nothing shows that one was left out, so the
-  cell is then wrong or empty with no warning. A total on the last page would show a lost page.
+None.
 
 ## Rules that always hold
 1. No cell uses a fact or a correction that was recorded after its row's moment.
 2. A cell uses each fact as it stood at that moment: once, as last corrected, and not if withdrawn.
 3. A value that's older than its column allows is left empty, and every empty cell is counted.
 4. Every example yields exactly one row, in the order given.
-5. A row is the same whichever other examples were requested alongside it.
+5. A row is the same whichever other examples were requested alongside it, and whatever was
+   fetched for them.
 6. I get the whole table or none of it. A service's failure never shows up as an empty cell.
+7. No record that a cell needs is skipped or used twice, wherever a page ends.
+8. Nearby examples share calls, and a long stretch that no cell needs isn't paged through.
 
 ## Other rules
+- However a log's merged ranges are divided into groups of neighbors, it takes no more calls than
+  one search across each group would, plus one a group, plus one for its first record. That holds
+  for any page size, and doesn't count retries.
+- Apart from its first record, nothing is asked for from before a log's earliest range or after its
+  latest.
+- A record from between ranges changes no cell or count, but is checked like any other.
+- The services are "depots" and "deliveries", and take no credentials. A reply has no total, so a
+  record that a service leaves out gives a wrong or empty cell, with no warning.
+- Stale and missing are two counts. An empty cell is *stale* if a record too old for its column had
+  arrived by the row's moment, even one that was withdrawn since. Otherwise it's *missing*.
+- An example dated in the future gets a row like any other.
 - A record from exactly the row's moment is known, and a fact exactly `max_age` old is allowed.
 - A fact's age counts from when it happened, so correcting its value doesn't make it fresh.
-- A fact recorded ahead of time isn't used until it happens, and ages from when it was recorded.
+- A fact recorded ahead of time isn't used until it happens, and ages from when it was recorded. So
+  with a `max_age` of 12h, one that happened an hour ago but was recorded two days ago isn't used.
 - `latest` is the last fact to happen. A tie goes to the one whose record is later in the log, as
   does a tie between two versions of a fact.
 - `average` gives each fact the same weight. It's added up in floating point, so three facts of 0.1

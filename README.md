@@ -27,7 +27,8 @@ cell is *stale*. South's was taken at 06:00 but arrived at 15:00, so p7's is *mi
 It exits with 1 if it can't write its output, 2 for bad input or settings, and 3 if a service fails.
 
 **Examples** are CSV with headings. Under `at` goes an RFC 3339 timestamp, or a date, which means the
-start of that day in UTC. Every field is copied to the table.
+start of that day in UTC. Every field is copied to the table. An example dated in the future gets a
+row like any other, but **that row may change in a later run**, as more facts arrive.
 
 **Columns** are a JSON list, as in demo/columns.json. Each has all of these:
 
@@ -109,6 +110,7 @@ a leap second, under simulated faults, and on real sockets.
 Everything is held in memory. 100,000 examples over 260,000 records took about a second. Ten times
 as many of each took 35 s and 630 MB.
 
-An `average`, `minimum` or `maximum` takes time in proportion to the records in its window. A
-`latest` only passes over those that are newer than its answer but can't be used, such as withdrawn
-ones, so a long `max_age` costs it little.
+An `average`, `minimum` or `maximum` takes time in proportion to the records in its window:
+100,000 examples averaging 90 days of one log of 260,000 records took 24 s. A `latest` only passes
+over those that are newer than its answer but can't be used, such as withdrawn ones, so a long
+`max_age` costs it little.
