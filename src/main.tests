@@ -1,4 +1,5 @@
 // These tests run the real main against two fake services, on a simulated disk and network.
+import json
 import server/scenarios {
   CommandResult, Peers, check_all_or_nothing, checkpoint, peer_address, read_file, run_command,
   set_peer, write_file,
@@ -173,6 +174,59 @@ test "a service's address is required" {
   scenarios.run(main, autostart: false, () => {
     expect run_command(command)
       == CommandResult { exit_code: 2, stderr: "known-then: DEPOTS_URL isn't set\n" }
+  })
+}
+
+// These times of day are all on one day.
+fn on_the_day(time: Str) -> Text { "2026-03-02T{time}:00Z" }
+
+fn log_backlog(id: Str, happened: Str, recorded: Str, value: F64) {
+  entry = Entry { id, happened_at: on_the_day(happened), recorded_at: on_the_day(recorded), value }
+  Peers.append(Logged { service: :depots, series: "backlog", key: "north", entry })
+}
+
+// Returns north's backlog over the 90 minutes up to each time, and the column's line of counts.
+fn backlogs_at(times: [Str], summary: Str) -> (List<Text>, Text) {
+  column = json.object()
+    .put("name", "backlog")
+    .put("service", "depots")
+    .put("series", "backlog")
+    .put("key", "depot")
+    .put("summary", summary)
+    .put("max_age", "90m")
+    .finish()
+  write_file("columns.json", "[{column}]")
+  write_file("examples.csv", "at,depot\n" + times.map(at => "{on_the_day(at)},north\n").join(""))
+  outcome = run_command(command)
+  expect outcome.exit_code == 0
+  saved = read_file("table.csv") else panic("the table was saved")
+  (saved.lines()[1..].map(line => Text(line.split(',').list()[2])), outcome.stdout.lines()[1])
+}
+
+test "what's recorded between two examples' ranges changes neither row" {
+  log_backlog("a", happened: "06:00", recorded: "06:05", value: 40.0)
+  log_backlog("b", happened: "11:30", recorded: "09:00", value: 9.0)
+  log_backlog("a", happened: "06:00", recorded: "09:30", value: 140.0)
+  with_services(() => {
+    expect backlogs_at(["07:00", "12:00"], "latest") == (["40", ""], "backlog,1,1,0")
+    expect backlogs_at(["07:00"], "latest") == (["40"], "backlog,1,0,0")
+    expect backlogs_at(["12:00"], "latest") == ([""], "backlog,0,1,0")
+  })
+}
+
+test "a record between two ranges doesn't make the earlier one's missing cell stale" {
+  log_backlog("a", happened: "01:00", recorded: "09:00", value: 40.0)
+  with_services(() => {
+    expect backlogs_at(["07:00", "12:00"], "latest") == (["", ""], "backlog,0,1,1")
+    expect backlogs_at(["07:00"], "latest") == ([""], "backlog,0,0,1")
+  })
+}
+
+test "records that tie at the end of a range are each used once, though they fill several pages" {
+  for value in 1..=5 { log_backlog("fact {value}", "12:00", "12:00", F64(value)) }
+  log_backlog("fact 6", "17:00", "17:00", 8.0)
+  with_services(() => {
+    expect backlogs_at(["12:00", "18:00"], "average") == (["3", "8"], "backlog,2,0,0")
   })
 }
 
