@@ -86,9 +86,10 @@ test "overlapping windows are fetched once" {
     since = checkpoint()
     expect run_command(command).exit_code == 0
 
-    // North's backlog has two windows, and its delays one of two pages. South has one of each.
+    // North's backlog has two windows that share a page, and its delays one of two pages. South has
+    // one of each.
     expect since.outgoing_calls("GET /records").count(call => call.contains("recorded_through"))
-      == 6
+      == 5
   })
 }
 

@@ -6,7 +6,7 @@ import ./api { Archive, Page }
 import ./history { History, Record, Value, in_recorded_order, is_fetched, recorded_in }
 import ./plan { Source }
 import ./stamps { Stamp }
-import ./windows { Window, are_apart, covers }
+import ./windows { Window, are_apart, covers, next_covered }
 
 const page_size = 1000
 
@@ -45,30 +45,8 @@ pub fn Client.fetch(self, source: Source, planned: [Window]) -> History {
     if succeeds and pages_came_from(archive) { is_fetched(result, archive.log(source), planned) }
   }
 
-  var records = List<Record>()
-  for done, window in planned {
-    invariant every archive: Archive {
-      if pages_came_from(archive) {
-        identical(
-          records,
-          archive.log(source).filter(record => covers(planned[..done], record.recorded_at)),
-        )
-      }
-    }
-
-    records.append(@records_in(source, window))
-    prove every archive: Archive {
-      if archive.is_in_order() {
-        identical(
-          archive.log(source).filter(record => covers(planned[..done], record.recorded_at))
-            + recorded_in(archive.log(source), window),
-          archive.log(source).filter(record => covers(planned[..done + 1], record.recorded_at)),
-        )
-      }
-    } by {
-      windows_join(archive.log(source), planned, done)
-    }
-  }
+  var received = Received {}, unread = windows.across(planned)
+  while unread is some(range) { unread = @read_to_gap(source, range, planned, edit received) }
 
   // Whether a cell is stale mustn't depend on which old records other examples happened to need.
   opening = @first_page(source)
@@ -79,52 +57,61 @@ pub fn Client.fetch(self, source: Source, planned: [Window]) -> History {
     }
   }
 
-  if records.first() is some(first)
-      and not (began_at is some(began) and began <= first.recorded_at) {
+  if received.first_at is some(first) and not (began_at is some(began) and began <= first) {
     fail BadReply.wrong_first_record
   }
 
-  History.of(records, began_at) else fail BadReply.out_of_order
+  History.of(take received.needed, began_at) else panic("the records were received in order")
 }
 
-proof fn windows_join(log: [Record], planned: [Window], done: Int) {
-  require in_recorded_order(log), are_apart(planned), 0 <= done < planned.size
-
-  claim identical(
-    log.filter(record => covers(planned[..done], record.recorded_at))
-      + recorded_in(log, planned[done]),
-    log.filter(record => covers(planned[..done + 1], record.recorded_at)),
-  )
-
-  prove every i in 0..done { planned[i].end < planned[done].start }
-
-  if log.size > 0 { windows_join(log[..log.size - 1], planned, done) }
+// What one log's searches have sent so far.
+type Received {
+  needed: List<Record> = [],  // the records that are in a planned window
+  first_at: Moment? = none,   // when the first and last of all the records were recorded
+  last_at: Moment? = none,
 }
 
-fn Client.records_in(self, source: Source, window: Window) -> List<Record> {
-  claim every archive: Archive {
-    if succeeds and pages_came_from(archive) {
-      identical(result, recorded_in(archive.log(source), window))
-    }
+// A record from a gap is checked like any other, and then dropped.
+fn Received.add(edit self, take records: List<Record>, planned: [Window]) {
+  proved require are_apart(planned)
+
+  for record in take records {
+    at = record.recorded_at
+    if @last_at is some(last) and at < last { fail BadReply.out_of_order }
+    if @first_at is none { @first_at = at }
+    @last_at = at
+    if next_covered(planned, at) == at { @needed.push(record) }
   }
+}
 
-  var records = List<Record>(), cursor: Text? = none, used_cursors = Set<Text>()
+// Pages through one search, until a page ends in a gap between the planned windows. Returns the
+// part of the range that's after that gap, or none if the search got to its end.
+//
+// Starting again after the gap takes one call, as following the cursor would, and gets at least as
+// far. So nothing has to be known about the size of a page, or how busy the log is.
+fn Client.read_to_gap(
+  self,
+  source: Source,
+  range: Window,
+  planned: [Window],
+  edit received: Received,
+) -> Window? {
+  proved require are_apart(planned)
+
+  var cursor: Text? = none, used_cursors = Set<Text>()
   loop {
-    invariant every archive: Archive {
-      if pages_came_from(archive) {
-        found = recorded_in(archive.log(source), window)
-        archive.skipped(source, window, cursor) == records.size
-          and records.size <= found.size
-          and identical(records, found[..records.size])
-      }
-    }
+    page = @search(source, range, cursor)
+    if not page.records.all(record => range.has(record.recorded_at)) { fail BadReply.out_of_range }
+    received.add(take page.records, planned)
 
-    page = @search(source, window, cursor)
-    if not page.records.all(record => window.has(record.recorded_at)) { fail BadReply.out_of_range }
-    records.append(take page.records)
-
-    next = page.next else return records
+    next = page.next else return none
     if used_cursors.has(next) { fail BadReply.endless_pages }
+
+    // A page that ends on a window's last moment may be followed by more records from that moment.
+    reached = received.last_at else panic("only the last page is empty")
+    resume = next_covered(planned, reached) else panic("the range ends with the last window")
+    if reached < resume { return Window { start: resume, end: range.end } }
+
     used_cursors.add(next)
     cursor = next
   }

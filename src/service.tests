@@ -45,6 +45,67 @@ test "it follows the pages, and then asks when the log began" {
     == ["{log}&{range}&limit=1000", "{log}&{range}&limit=1000&cursor=p%202", "{log}&limit=1"]
 }
 
+// The address of the first page of a search from the start of one hour through another.
+fn search_of(start: Int, end: Int) -> Text {
+  after = "{hour(start) - 1us}".percent_encode()
+  through = "{hour(end)}".percent_encode()
+  "https://depots.example/records?series=backlog&key=a%26b"
+    + "&recorded_after={after}&recorded_through={through}&limit=1000"
+}
+
+const three_windows: List<Window> = [hours(1, 2), hours(4, 5), hours(8, 9)]
+
+test "windows share a page, and the records between them aren't kept" {
+  all = page([entry("a", 2), entry("b", 3), entry("c", 4), entry("d", 7), entry("e", 9)])
+  (past, calls) = fetch_from([all, all], three_windows)
+  expect past.records.map(each => each.id) == ["a", "c", "e"]
+  expect calls.size == 2 and calls[0] == search_of(1, 9)
+}
+
+test "a page that ends in a window is followed, and one that ends in a gap starts a new search" {
+  first = page([entry("a", 2)], `"1"`)
+  (past, calls) = fetch_from(
+    [
+      first,
+      page([entry("b", 2), entry("c", 6)], `"3"`),
+      page([entry("d", 8)], `"1"`),  // Another search may have the same cursor.
+      page([entry("e", 9)]),
+      first,
+    ],
+    three_windows,
+  )
+  expect past.records.map(each => each.id) == ["a", "b", "d", "e"]
+  expect calls[..4] == [
+    search_of(1, 9),
+    "{search_of(1, 9)}&cursor=1",
+    search_of(8, 9),
+    "{search_of(8, 9)}&cursor=1",
+  ]
+}
+
+test "a record between windows is checked like any other" {
+  start = page([entry("z", 0)], `"1"`)
+  unreadable = page([entry("a", 2), entry("b", 3, `"many"`)])
+  expect fetch_from([unreadable, start], three_windows) fails error.Error { .. }
+
+  (earlier, later) = each((3, 2), (4, 3), (7, 6))
+  backward = page([entry("a", earlier), entry("b", later)])
+  expect fetch_from([backward, start], three_windows) fails BadReply.out_of_order
+
+  in_gap = page([entry("a", 3)], `"1"`)
+  expect fetch_from([in_gap, in_gap], three_windows) fails BadReply.out_of_range
+  expect fetch_from(
+    [page([entry("a", 2)], `"1"`), in_gap],
+    three_windows,
+  ) fails BadReply.endless_pages
+
+  late_start = each(page([]), page([entry("b", 4)], `"1"`))
+  expect fetch_from(
+    [in_gap, page([entry("b", 4)]), late_start],
+    three_windows,
+  ) fails BadReply.wrong_first_record
+}
+
 test "a window that reaches back before the year 0 has no lower bound" {
   (_, calls) = fetch_from([page([]), page([])], [hours(-20_000_000, 0)])
   expect not calls[0].contains("recorded_after")

@@ -23,6 +23,27 @@ pub spec fn are_apart(windows: [Window]) -> Bool {
   every i in 1..windows.size { windows[i - 1].end < windows[i].start }
 }
 
+// Returns one window from the start of the first to the end of the last, with the gaps between
+// them.
+pub fn across(windows: [Window]) -> Window? {
+  proved require are_apart(windows)
+
+  Window { start: try windows.first()?.start, end: try windows.last()?.end }
+}
+
+// Returns the first moment, at or after this one, that's in one of the windows.
+pub fn next_covered(windows: [Window], moment: Moment) -> Moment? {
+  proved require are_apart(windows)
+
+  claim if result is some(next) { moment <= next and covers(windows, next) }
+  claim every later: Moment {
+    if moment <= later and covers(windows, later) { result is some(next) and next <= later }
+  }
+
+  upcoming = try windows.get(windows.partition_point(window => window.end < moment))
+  max(moment, upcoming.start)
+}
+
 // Returns windows that cover just the same moments, in order and with no overlap.
 pub fn merge(wanted: [Window]) -> List<Window> {
   claim every moment: Moment { covers(result, moment) == covers(wanted, moment) }
