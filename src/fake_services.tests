@@ -5,9 +5,6 @@ import server/scenarios { FakeResponse, PeerRequest, Peers }
 import ./columns { Service }
 import ./history { Record }
 
-// Far fewer than the program asks for, so that even a short log takes several pages.
-const max_page_size = 2
-
 // The times are sent as they're written here, with any offset and nanoseconds.
 pub data Entry { id: Text, happened_at: Text, recorded_at: Text, value: F64? }
 Entry is Json { writes_null = true }
@@ -19,11 +16,19 @@ pub fn entry_of(record: Record) -> Entry {
 
 pub data Logged { service: Service, series: Text, key: Text, entry: Entry }
 
-pub shared type FakeServices { log: List<Logged> = [], rewrite: (Text, Text)? = none }
+pub shared type FakeServices {
+  log: List<Logged> = [],
+  rewrite: (Text, Text)? = none,
+  // Far fewer than the program asks for, so that even a short log takes several pages.
+  max_page_size: Int = 2,
+  pub readonly queries: List<Map<Text, Text>> = [],
+}
 
 pub fn FakeServices.new() -> FakeServices { FakeServices {} }
 
 pub fn FakeServices.append(edit self, take logged: Logged) { @log.push(logged) }
+
+pub fn FakeServices.set_page_size(edit self, size: Int) { @max_page_size = size }
 
 // Makes the services break their API, by replacing this text in every reply.
 pub fn FakeServices.rewrite_replies(edit self, right: Str, wrong: Str) { @rewrite = (right, wrong) }
@@ -34,10 +39,11 @@ Page is Json { writes_null = true }
 pub FakeServices is Peers {
   fn respond(edit self, request: PeerRequest) -> FakeResponse {
     expect request.route == ["GET", "records"]
+    @queries.push(request.query)
     found = @log.filter(logged => is_asked_for(logged, request))
     start = (request.query.get("cursor") else "0").to_int() else return FakeResponse { status: 400 }
     limit = request.query["limit"].to_int() else return FakeResponse { status: 400 }
-    end = min(start + min(limit, max_page_size), found.size)
+    end = min(start + min(limit, @max_page_size), found.size)
     records = found[start..end].map(logged => logged.entry)
     var body = json.encode(Page { records, next: if end < found.size { "{end}" } else { none } })
     if @rewrite is some((right, wrong)) { body = body.replace(right, wrong) }

@@ -1,11 +1,12 @@
 // These tests run the real main against two fake services, on a simulated disk and network.
 import json
+import time
 import server/scenarios {
   CommandResult, Peers, check_all_or_nothing, checkpoint, peer_address, read_file, run_command,
   set_peer, write_file,
 }
 import ./fake_services { Entry, FakeServices, Logged, entry_of }
-import ./helpers { record }
+import ./helpers { hour, record }
 import ./model { Definition, Depot, Event, Heading, Hour, Nudge, Question, Series, Time }
 
 with scenarios
@@ -186,17 +187,21 @@ fn log_backlog(id: Str, happened: Str, recorded: Str, value: F64) {
   Peers.append(Logged { service: :depots, series: "backlog", key: "north", entry })
 }
 
-// Returns north's backlog over the 90 minutes up to each time, and the column's line of counts.
-fn backlogs_at(times: [Str], summary: Str) -> (List<Text>, Text) {
+fn write_backlog_column(summary: Str, max_age: Str) {
   column = json.object()
     .put("name", "backlog")
     .put("service", "depots")
     .put("series", "backlog")
     .put("key", "depot")
     .put("summary", summary)
-    .put("max_age", "90m")
+    .put("max_age", max_age)
     .finish()
   write_file("columns.json", "[{column}]")
+}
+
+// Returns north's backlog over the 90 minutes up to each time, and the column's line of counts.
+fn backlogs_at(times: [Str], summary: Str) -> (List<Text>, Text) {
+  write_backlog_column(summary, "90m")
   write_file("examples.csv", "at,depot\n" + times.map(at => "{on_the_day(at)},north\n").join(""))
   outcome = run_command(command)
   expect outcome.exit_code == 0
@@ -229,6 +234,86 @@ test "records that tie at the end of a range are each used once, though they fil
   with_services(() => {
     expect backlogs_at(["12:00", "18:00"], "average") == (["3", "8"], "backlog,2,0,0")
   })
+}
+
+type LogHour = Int where 0 <= it <= 23
+type RecordsPerHour = Int where 0 <= it <= 3
+type PageSize = Int where 1 <= it <= 9
+
+// Returns the most calls that a log may take, by trying every way to group its merged ranges. Each
+// example needs the hour up to one of `ends`, which are in order.
+fn allowed_calls(recorded: [Int], ends: [Int], page_size: Int) -> Int {
+  range_starts = ends.filter(end => not ends.has(end - 1)).map(end => end - 1)
+  range_ends = ends.filter(end => not ends.has(end + 1))
+  var allowed: List<Int> = [1]  // for each number of ranges, starting with just the first record
+  for last, end in range_ends {
+    choices = List.filled_by(last + 1, first => {
+      found = recorded.count(at => range_starts[first] <= at <= end)
+      allowed[first] + max(found.ceil_div(page_size), 1) + 1
+    })
+
+    allowed.push(choices.min() else panic("a range can be a group by itself"))
+  }
+
+  allowed[range_ends.size]
+}
+
+// Checks the calls and the table, for examples that each average the hour up to one of `ends`.
+fn check_paging(recorded: [Int], ends: [Int], page_size: Int) {
+  Peers.set_page_size(page_size)
+
+  // The values are powers of two, so that no record can be left out unnoticed.
+  for index, at in recorded {
+    entry = entry_of(record("fact {index}", at, at, 2.0.powi(index % 30)))
+    Peers.append(Logged { service: :depots, series: "backlog", key: "north", entry })
+  }
+
+  var asked = "at,depot\n", expected = "at,depot,backlog\n"
+  for end in ends {
+    var total = 0.0, count = 0
+    for index, at in recorded {
+      if end - 1 <= at <= end {
+        total += 2.0.powi(index % 30)
+        count += 1
+      }
+    }
+
+    asked.add("{hour(end)},north\n")
+    expected.add("{hour(end)},north,{if count == 0 { "" } else { "{total / F64(count)}" }}\n")
+  }
+
+  with_services(() => {
+    write_backlog_column("average", "1h")
+    write_file("examples.csv", asked)
+    expect run_command(command).exit_code == 0
+    expect read_file("table.csv") == expected
+  })
+
+  queries = Peers.queries
+  expect queries.size <= allowed_calls(recorded, ends, page_size)
+  searches = queries.filter(query => query["limit"] != "1")
+  expect queries.size - searches.size <= 1
+  for query in searches {
+    expect time.parse(query["recorded_after"]) is some(after) and hour(ends[0] - 1) <= after + 1us
+    expect time.parse(query["recorded_through"]) is some(through)
+      and through <= hour(ends[ends.size - 1])
+  }
+}
+
+test "any log, in pages of any size, gives the right table in no more calls than are allowed" (
+  counts: [RecordsPerHour; 24],
+  asked: List<LogHour>,
+  page_size: PageSize,
+) {
+  var recorded = List<Int>(), ends: List<Int> = asked.map(at => Int(at)).sorted()
+  for at, count in counts { recorded.grow_by(count, at) }
+  ends.dedup()
+  check_paging(recorded, ends, page_size)
+}
+
+test "close ranges share calls and a long gap is skipped, wherever the pages end" {
+  hourly = List.filled_by(100, at => at)
+  check_paging(hourly, [2, 4, 6, 8, 10, 12, 85, 87, 89, 91, 93, 95], page_size: each(1..=14))
 }
 
 // Gives these events to the services, and returns them in the order that they were recorded.
