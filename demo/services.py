@@ -63,16 +63,16 @@ class Handler(http.server.BaseHTTPRequestHandler):
 class Service(http.server.ThreadingHTTPServer):
     request_queue_size = 64
 
-    def __init__(self, logs):
-        super().__init__(("127.0.0.1", 0), Handler)
+    def __init__(self, logs, handler):
+        super().__init__(("127.0.0.1", 0), handler)
         self.logs = logs
         self.series = {series for series, _ in logs}
 
 
 @contextlib.contextmanager
-def serving(logs):
+def serving(logs, handler=Handler):
     """Serves a dict from (series, key) to records in recorded order, and yields the service's URL."""
-    with Service(logs) as service:
+    with Service(logs, handler) as service:
         threading.Thread(target=service.serve_forever, daemon=True).start()
         try:
             yield f"http://127.0.0.1:{service.server_port}"
