@@ -1,4 +1,6 @@
 // The client for a history service. Both services have the API that README.md describes.
+part proofs/service
+
 import json { Json, RawJson }
 import time
 import web
@@ -46,7 +48,22 @@ pub fn Client.fetch(self, source: Source, planned: [Window]) -> History {
   }
 
   var received = Received {}, unread = windows.across(planned)
-  while unread is some(range) { unread = @read_to_gap(source, range, planned, edit received) }
+  prove every archive: Archive {
+    identical(needed_in(archive.log(source), unread, planned), needed(archive.log(source), planned))
+  } by {
+    all_is_needed_in(archive.log(source), unread, planned)
+  }
+
+  while unread is some(range) {
+    invariant every archive: Archive {
+      if pages_came_from(archive) {
+        log = archive.log(source)
+        identical(received.needed + needed_in(log, unread, planned), needed(log, planned))
+      }
+    }
+
+    unread = @read_to_gap(source, range, planned, edit received)
+  }
 
   // Whether a cell is stale mustn't depend on which old records other examples happened to need.
   opening = @first_page(source)
@@ -64,6 +81,14 @@ pub fn Client.fetch(self, source: Source, planned: [Window]) -> History {
   History.of(take received.needed, began_at) else panic("the records were received in order")
 }
 
+spec fn needed(records: [Record], planned: [Window]) -> [Record] {
+  records.filter(record => covers(planned, record.recorded_at))
+}
+
+spec fn needed_in(log: [Record], range: Window?, planned: [Window]) -> [Record] {
+  if range is some(window) { needed(recorded_in(log, window), planned) } else { [] }
+}
+
 // What one log's searches have sent so far.
 type Received {
   needed: List<Record> = [],  // the records that are in a planned window
@@ -75,7 +100,15 @@ type Received {
 fn Received.add(edit self, take records: List<Record>, planned: [Window]) {
   proved require are_apart(planned)
 
-  for record in take records {
+  claim if succeeds {
+    identical(@needed, old @needed + needed(old records, planned))
+  }
+
+  claim if succeeds and (old records).last() is some(last) { @last_at == last.recorded_at }
+
+  for done, record in take records {
+    invariant identical(@needed, old @needed + needed((old records)[..done], planned))
+
     at = record.recorded_at
     if @last_at is some(last) and at < last { fail BadReply.out_of_order }
     if @first_at is none { @first_at = at }
@@ -98,8 +131,28 @@ fn Client.read_to_gap(
 ) -> Window? {
   proved require are_apart(planned)
 
+  // Each of the range's needed records is either received or in what's left, once and in order.
+  claim every archive: Archive {
+    if succeeds and pages_came_from(archive) {
+      log = archive.log(source)
+      identical(
+        received.needed + needed_in(log, result, planned),
+        old received.needed + needed_in(log, range, planned),
+      )
+    }
+  }
+
   var cursor: Text? = none, used_cursors = Set<Text>()
   loop {
+    invariant every archive: Archive {
+      if pages_came_from(archive) {
+        found = recorded_in(archive.log(source), range)
+        read = archive.skipped(source, range, cursor)
+        0 <= read <= found.size
+          and identical(received.needed, old received.needed + needed(found[..read], planned))
+      }
+    }
+
     page = @search(source, range, cursor)
     if not page.records.all(record => range.has(record.recorded_at)) { fail BadReply.out_of_range }
     received.add(take page.records, planned)
@@ -110,7 +163,28 @@ fn Client.read_to_gap(
     // A page that ends on a window's last moment may be followed by more records from that moment.
     reached = received.last_at else panic("only the last page is empty")
     resume = next_covered(planned, reached) else panic("the range ends with the last window")
-    if reached < resume { return Window { start: resume, end: range.end } }
+    if reached < resume {
+      rest = Window { start: resume, end: range.end }
+      prove every archive: Archive {
+        if pages_came_from(archive) {
+          log = archive.log(source)
+          identical(
+            received.needed + needed_in(log, rest, planned),
+            old received.needed + needed_in(log, range, planned),
+          )
+        }
+      } by {
+        skipping_a_gap(
+          archive.log(source),
+          planned,
+          range,
+          archive.skipped(source, range, next),
+          rest,
+        )
+      }
+
+      return rest
+    }
 
     used_cursors.add(next)
     cursor = next
@@ -118,6 +192,8 @@ fn Client.read_to_gap(
 }
 
 fn Client.search(self, source: Source, window: Window, cursor: Text?) -> Page {
+  claim if succeeds and result.records.is_empty() { result.next is none }
+
   address = address_of(source)
     .add_query_param("recorded_after", just_before(window.start))
     .add_query_param("recorded_through", time.format(window.end))
