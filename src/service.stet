@@ -47,6 +47,11 @@ pub fn Client.fetch(self, source: Source, planned: [Window]) -> History {
     if succeeds and pages_came_from(archive) { is_fetched(result, archive.log(source), planned) }
   }
 
+  // No search reaches before the earliest window or after the latest.
+  claim before Client.search(_, _, range, _) {
+    covers(planned, range.start) and covers(planned, range.end)
+  }
+
   var received = Received {}, unread = windows.across(planned)
   prove every archive: Archive {
     identical(needed_in(archive.log(source), unread, planned), needed(archive.log(source), planned))
@@ -140,6 +145,14 @@ fn Client.read_to_gap(
         old received.needed + needed_in(log, range, planned),
       )
     }
+  }
+
+  // A gap is never paged through: a cursor is only followed from a record that a window needs.
+  claim before Client.search(_, _, _, followed) {
+    followed is none
+      or (last Client.search returned page
+        and page.records.last() is some(record)
+        and covers(planned, record.recorded_at))
   }
 
   var cursor: Text? = none, used_cursors = Set<Text>()
