@@ -23,16 +23,6 @@ pub spec fn are_apart(windows: [Window]) -> Bool {
   every i in 1..windows.size { windows[i - 1].end < windows[i].start }
 }
 
-proof fn are_in_order(windows: [Window]) {
-  require are_apart(windows)
-
-  claim every j in 0..windows.size {
-    every i in 0..j { windows[i].end < windows[j].start }
-  }
-
-  if windows.size > 0 { are_in_order(windows[..windows.size - 1]) }
-}
-
 // Returns one window from the start of the first to the end of the last, with the gaps between
 // them.
 pub fn across(windows: [Window]) -> Window? {
@@ -44,7 +34,6 @@ pub fn across(windows: [Window]) -> Window? {
 
   claim if result is some(whole) { covers(windows, whole.start) and covers(windows, whole.end) }
 
-  proof are_in_order(windows)
   Window { start: try windows.first()?.start, end: try windows.last()?.end }
 }
 
@@ -57,7 +46,6 @@ pub fn next_covered(windows: [Window], moment: Moment) -> Moment? {
     if moment <= later and covers(windows, later) { result is some(next) and next <= later }
   }
 
-  proof are_in_order(windows)
   upcoming = try windows.get(windows.partition_point(window => window.end < moment))
   max(moment, upcoming.start)
 }

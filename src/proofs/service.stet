@@ -27,17 +27,8 @@ proof fn skipping_a_gap(log: [Record], planned: [Window], range: Window, read: I
   )
 
   found = recorded_in(log, range)
-  search_is_in_order(log, range)
   narrowing(log, range, rest)
   splitting(found, planned, read, rest)
-}
-
-proof fn search_is_in_order(log: [Record], range: Window) {
-  require in_recorded_order(log)
-
-  claim in_recorded_order(recorded_in(log, range))
-
-  if log.size > 0 { search_is_in_order(log[..log.size - 1], range) }
 }
 
 proof fn narrowing(log: [Record], range: Window, rest: Window) {
