@@ -59,15 +59,29 @@ A fact's age counts from when it happened, or from when it was recorded if that 
 - A later record with the same `id` corrects that fact's value or `happened_at`. A null value
   withdraws the fact.
 
+## How a log is fetched
+The ranges that a log's cells need are merged, and one search runs from the start of the earliest to
+the end of the latest. Whenever a page ends in a gap between two ranges, a new search starts at the
+next range. So nearby examples share calls, and the rest of a long gap is skipped. One more call
+gets the log's first record, to tell stale cells from missing ones.
+
+Whatever the page size, a log takes at most two calls more than reading it straight through, and a
+lone range at most one more than searching for it alone. NOTES.md has the exact rule.
+
+Records from between ranges change no cell, but every page is checked in full. So **a record that
+can't be read fails the run even if it lies between ranges,** where no cell needs it.
+
 ## What's proved and what's tested
 
 ### Proved
 The proofs about the saved rows assume that the services keep to that API, as src/api.stet states
 it: all of a run's pages agree with one set of ordered logs, and none skips or repeats a record. A
-log that grows inside a range while that's being fetched may not meet this. Given that:
+log that grows while it's being fetched, before its latest range has ended, may not meet this. Given
+that:
 - Each saved cell is what the whole log of its column's service and series, and its example's key,
   gives at its row's moment. That covers planning, paging and building the rows (`run` in
   src/main.stet).
+- A log's fetch keeps just the records in its ranges, each once and in order, wherever pages end.
 - Two runs give an example the same row, whatever other examples they have, and whatever was
   recorded after its moment (src/guarantees.stet).
 - A cell's value comes from just the facts that stood at its moment, as last corrected, and were no
@@ -83,6 +97,8 @@ Each of these is proved of the step that does it, whatever the services send:
 - Every example yields exactly one row, in order, with its own fields. The CSV has just the headings
   and those rows, and a cell's text is empty exactly when it has no value.
 - The planned ranges cover all that each cell needs, and those of one log don't overlap.
+- Apart from the call for a log's first record, each search starts and ends in a planned range. Its
+  next page is only asked for if the last one ended in such a range.
 - The table isn't saved until the fetching has succeeded, and a log's fetch doesn't succeed if one
   of its pages was refused or couldn't be had.
 - The counts are taken from the rows that were saved, and count each of a column's cells once.
@@ -91,10 +107,13 @@ No proof says that a run succeeds. The tests show that.
 
 ### Checked on every run
 Each page has a `next`, and only the last is empty. A service's records are in order and in the
-range asked for, its cursors don't repeat, and a log doesn't begin after a record that it sent. A
-service is trusted to leave no record out, and not to backdate `recorded_at`.
+range asked for, a search's cursors don't repeat, and a log doesn't begin after a record that it
+sent. That goes for records between ranges too. A service is trusted to leave no record out, not to
+backdate `recorded_at`, and to have kept to its order in the pages that are skipped.
 
 ### Only tested
+- The limit on a log's calls. It's compared with every way to group the ranges of small logs, for
+  many page sizes, and test/shared_calls.py counts the calls for a year of history.
 - Turning a search into a URL, turning a reply's JSON into records, rounding their times, retrying,
   and which address each service has.
 - Reading the two files: the column definitions, the text and order of the examples' fields, and
@@ -109,6 +128,10 @@ a leap second, under simulated faults, and on real sockets.
 ## Size
 Everything is held in memory. 100,000 examples over 260,000 records took about a second. Ten times
 as many of each took 35 s and 630 MB.
+
+With a `max_age` of 90m, 20,000 examples on 20 hourly logs take 200 calls, or about a second at
+20 ms a call. Ranges that are more than a page apart still take a call each, one after another, and
+each call brings a full page. Records from between ranges are dropped as they arrive.
 
 An `average`, `minimum` or `maximum` takes time in proportion to the records in its window:
 100,000 examples averaging 90 days of one log of 260,000 records took 24 s. A `latest` only passes
