@@ -10,9 +10,15 @@ None.
 4. Every example yields exactly one row, in the order given.
 5. A row is the same whichever other examples were requested alongside it, and whatever was
    fetched for them.
-6. I get the whole table or none of it. A service's failure never shows up as an empty cell.
-7. No record that a cell needs is skipped or used twice, wherever a page ends.
-8. Nearby examples share calls, and a long stretch that no cell needs isn't paged through.
+6. Each saved file is whole or untouched. A service's failure never shows up as an empty cell or a
+   pending outcome.
+7. No record that a cell or an outcome needs is skipped or used twice, wherever a page ends.
+8. Nearby examples share calls, and a long stretch that no cell or outcome needs isn't paged through.
+9. No outcome or state uses a record from after its cutoff, so nothing recorded after `split`
+   changes a training row.
+10. Nothing that's fetched for an outcome changes the table or its counts.
+11. Every example has exactly one outcome row, the same whichever other examples and columns were
+    requested.
 
 ## Other rules
 - However a log's merged ranges are divided into groups of neighbors, it takes no more calls than
@@ -20,7 +26,7 @@ None.
   for any page size, and doesn't count retries.
 - Apart from its first record, nothing is asked for from before a log's earliest range or after its
   latest.
-- A record from between ranges changes no cell or count, but is checked like any other.
+- A record from between ranges changes no cell, outcome or count, but is checked like any other.
 - The services are "depots" and "deliveries", and take no credentials. A reply has no total, so a
   record that a service leaves out gives a wrong or empty cell, with no warning.
 - Stale and missing are two counts. An empty cell is *stale* if a record too old for its column had
@@ -41,9 +47,15 @@ None.
 - An example with an empty key has missing cells. Keys are otherwise sent exactly as written.
 - An example that can't be read fails the run, as does a time of day with no offset. Blank lines are
   skipped.
-- A column's name can't repeat another heading, and `--out` can't be one of the inputs.
+- A column's name can't repeat another heading, and nor can the three that a backtest adds. An output
+  can't be an input or the other output, under any spelling or through a link.
 - Up to 8 calls run at once. Each gets 30 s, and up to 5 tries if it's lost, is cut short or gets a
   408, 425, 429 or 5xx. Retry-After is obeyed for up to 160 s a call, and beyond that the run fails.
   A 404 is a failure, and not an empty log. A page of over 16 MiB is refused as incomplete.
 - Besides its ranges, each log is asked for its first record, to tell stale cells from missing ones.
   The run fails if the service then has none, or gives one that's later than a record that it sent.
+- An outcome's range runs from `look_back` before its example through its cutoff. There's none if
+  the example is `missing`, or is more than `look_back` after `as_of`, which makes it `pending`.
+- An example after `as_of` is `early` by its records up to `as_of` alone.
+- `look_back` limits when a record was recorded, and not when its fact happened.
+- `split` and `as_of` are rounded down like `at`, before they're compared with it or each other.
