@@ -26,7 +26,7 @@ pub fn Column.window(self, at: Moment) -> Window {
   Window { start: at - @max_age, end: at }
 }
 
-type Name = Text where not it.is_blank(), "can't be blank"
+pub type Name = Text where not it.is_blank(), "can't be blank"
 
 data Definition is Json {
   name: Name,
@@ -45,11 +45,12 @@ pub BadMaxAge is Shown {
   }
 }
 
+pub fn parse_max_age(text: Str) -> MaxAge? { MaxAge.of(try time.parse_duration(text)) }
+
 pub fn parse(text: Str) -> List<Column> {
   json.decode_strict<List<Definition>>(text).map(definition => {
     Definition { name, service, series, key, summary, .. } = definition
-    duration = time.parse_duration(definition.max_age) else fail BadMaxAge { column: name }
-    max_age = MaxAge.of(duration) else fail BadMaxAge { column: name }
+    max_age = parse_max_age(definition.max_age) else fail BadMaxAge { column: name }
     Column { name, service, series, key, summary, max_age }
   })
 }

@@ -83,7 +83,7 @@ fn position_of(heading: Str, headings: [Text]) -> Int {
 }
 
 // A bare date means its start in UTC, so that nothing learned later that day gets in.
-fn parse_moment(text: Str) -> Moment? {
+pub fn parse_moment(text: Str) -> Moment? {
   if Stamp.of(text) is some(stamp) { return stamps.rounded_down(stamp) }
   time.Date.parse(text)?.start_of_day()
 }

@@ -1,4 +1,5 @@
 // Short ways to write test data. Times are in hours since 1970.
+import ./backtests { Backtest }
 import ./columns { Column, MaxAge }
 import ./history { History, Record, Value }
 import ./windows { Window }
@@ -23,5 +24,18 @@ pub fn backlog(max_age: MaxAge) -> Column {
     key: "depot",
     summary: :latest,
     max_age,
+  }
+}
+
+pub fn delay() -> Backtest {
+  Backtest {
+    name: "delay",
+    service: :deliveries,
+    series: "delay_minutes",
+    key: "depot",
+    id: "parcel",
+    look_back: 7h,
+    split: hour(10),
+    as_of: hour(20),
   }
 }
