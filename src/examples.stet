@@ -1,6 +1,7 @@
 // The dated examples, and reading them from CSV.
 import csv
 import time
+import ./backtests { Backtest }
 import ./columns { Column }
 import ./stamps { Stamp }
 
@@ -8,19 +9,28 @@ const moment_heading = "at"
 
 pub data Example {
   at: Moment,
-  fields: List<Text>,  // the example's whole line, which its row repeats
-  keys: List<Text>,    // what each column looks up, in the columns' order
+  fields: List<Text>,        // the example's whole line, which its row repeats
+  keys: List<Text>,          // what each column looks up, in the columns' order
+  subject: Subject? = none,  // none unless there's a backtest
 }
+
+// Names the fact whose outcome an example is meant to predict.
+pub data Subject { key: Text, id: Text }
 
 pub data Sheet { headings: List<Text>, examples: List<Example> }
 
-pub type Problem = no_heading(Text) | name_taken(Text) | bad_moment(line: Int)
+pub type Problem =
+  | no_heading(Text)
+  | name_taken(Text)
+  | outcome_name_taken(Text)
+  | bad_moment(line: Int)
 
 pub Problem is Shown {
   fn text(self) -> LogLine {
     match self {
       :no_heading(heading) => "there's no heading called {heading}"
       :name_taken(name) => "the table would have two columns called {name}"
+      :outcome_name_taken(name) => "the backtest's heading {name} repeats one of the table's"
       :bad_moment(line) =>
         "line {line}: expected a moment such as 2027-01-04T09:30:00Z or 2027-01-04"
     }
@@ -38,9 +48,16 @@ spec fn matches_headings(example: Example, headings: [Text], wanted: [Column]) -
     }
 }
 
+// Whether an example's subject is the fields under the headings that the backtest names.
+spec fn has_its_subject(example: Example, headings: [Text], backtest: Backtest) -> Bool {
+  subject = example.subject else return false
+  (any i, field in example.fields { headings.get(i) == backtest.key and field == subject.key })
+    and any i, field in example.fields { headings.get(i) == backtest.id and field == subject.id }
+}
+
 spec fn row_count(text: [u8]) -> Int { csv.table_of(text, ',').size }
 
-pub fn parse(text: Str, wanted: [Column]) -> Sheet {
+pub fn parse(text: Str, wanted: [Column], backtest: Backtest? = none) -> Sheet {
   // There's one example for each row of the file after its headings.
   claim if succeeds {
     result.examples.size + 1 == row_count(csv.without_bom(text, true))
@@ -50,11 +67,17 @@ pub fn parse(text: Str, wanted: [Column]) -> Sheet {
     every example in result.examples { matches_headings(example, result.headings, wanted) }
   }
 
+  claim if succeeds and backtest is some(asked) {
+    every example in result.examples { has_its_subject(example, result.headings, asked) }
+  }
+
   var reader = csv.named_reader(text, ',')
   headings = reader.names
-  check_names(headings, wanted)
+  check_names(headings, wanted, backtest)
   moment_position = position_of(moment_heading, headings)
   key_positions = wanted.map(column => position_of(column.key, headings))
+  subject_positions =
+    backtest.map(asked => (position_of(asked.key, headings), position_of(asked.id, headings)))
 
   var examples = List<Example>()
   while reader.next() {
@@ -64,17 +87,23 @@ pub fn parse(text: Str, wanted: [Column]) -> Sheet {
 
     fields = reader.row
     at = parse_moment(fields[moment_position]) else fail Problem.bad_moment(reader.line)
-    examples.push(Example { at, fields, keys: key_positions.map(position => fields[position]) })
+    keys = key_positions.map(position => fields[position])
+    subject = subject_positions.map(((key, id)) => Subject { key: fields[key], id: fields[id] })
+    examples.push(Example { at, fields, keys, subject })
   }
 
   Sheet { headings, examples }
 }
 
-fn check_names(headings: [Text], wanted: [Column]) {
+fn check_names(headings: [Text], wanted: [Column], backtest: Backtest?) {
   var names = Set.of(headings)
   for column in wanted {
     if names.has(column.name) { fail Problem.name_taken(column.name) }
     names.add(column.name)
+  }
+
+  for name in backtest?.headings() else [] {
+    if names.has(name) { fail Problem.outcome_name_taken(name) }
   }
 }
 

@@ -1,4 +1,4 @@
-import ./helpers { backlog, hour }
+import ./helpers { backlog, delay, hour }
 
 test "each line is an example, even if it repeats or has no key" {
   sheet = parse("note,at,depot\r\n\"a, b\",1970-01-02,north\r\n\r\n,1970-01-01,\r\n,1970-01-01,", [
@@ -32,4 +32,20 @@ test "the headings have to suit the columns" {
   expect parse("at,route\n", [backlog(6h)]) fails Problem.no_heading("depot")
   expect parse("at,depot,backlog\n", [backlog(6h)]) fails Problem.name_taken("backlog")
   expect parse("at,depot\n", [backlog(6h), backlog(1h)]) fails Problem.name_taken("backlog")
+}
+
+test "in a backtest, an example's key and id are taken exactly as they're written" {
+  sheet = parse("parcel,at,depot\n A1 ,1970-01-01,north\n,1970-01-01,\n", [], delay())
+  expect sheet.examples.map(example => example.subject)
+    == [Subject { key: "north", id: " A1 " }, Subject { key: "", id: "" }]
+}
+
+test "the headings have to suit the backtest" {
+  expect parse("at,parcel\n", [], delay()) fails Problem.no_heading("depot")
+  expect parse("at,depot,Parcel\n", [], delay()) fails Problem.no_heading("parcel")
+
+  name = Text(each("delay", "delay_set", "delay_state"))
+  column = Column { ..backlog(6h), name }
+  expect parse("at,depot,parcel,{name}\n", [], delay()) fails Problem.outcome_name_taken(name)
+  expect parse("at,depot,parcel\n", [column], delay()) fails Problem.outcome_name_taken(name)
 }
