@@ -1,6 +1,7 @@
-// Works out which stretches of which logs a table needs.
+// Works out which stretches of which logs a table and its outcomes need.
+import ./backtests { Backtest }
 import ./columns { Column, Service }
-import ./examples { Example }
+import ./examples { Example, Subject }
 import ./windows { Window, are_apart, covers_all_of }
 
 // Names one log, such as the backlog of the north depot.
@@ -17,11 +18,28 @@ pub fn source_of(column: Column, key: Str) -> Source? {
   Source { service: column.service, series: column.series, key }
 }
 
+// Nor has one with an empty key or id in a backtest.
+pub fn outcome_source(backtest: Backtest, subject: Subject) -> Source? {
+  claim (result is none) == (subject.key.is_empty() or subject.id.is_empty())
+  claim if result is some(source) {
+    source.service == backtest.service
+      and source.series == backtest.series
+      and source.key == subject.key
+  }
+
+  if subject.key.is_empty() or subject.id.is_empty() { return none }
+  Source { service: backtest.service, series: backtest.series, key: subject.key }
+}
+
 pub type Plan = Map<Source, List<Window>>
+
+pub spec fn includes(needed: Plan, source: Source, window: Window) -> Bool {
+  needed.get(source) is some(planned) and covers_all_of(planned, window)
+}
 
 pub spec fn provides(needed: Plan, column: Column, key: Text, at: Moment) -> Bool {
   source = source_of(column, key) else return true
-  needed.get(source) is some(planned) and covers_all_of(planned, column.window(at))
+  includes(needed, source, column.window(at))
 }
 
 pub spec fn provides_all(needed: Plan, rows: [Example], wanted: [Column]) -> Bool {
@@ -31,11 +49,21 @@ pub spec fn provides_all(needed: Plan, rows: [Example], wanted: [Column]) -> Boo
   }
 }
 
-pub fn needed_windows(rows: [Example], wanted: [Column]) -> Plan {
+pub spec fn provides_outcome(needed: Plan, backtest: Backtest, example: Example) -> Bool {
+  subject = example.subject else return true
+  source = outcome_source(backtest, subject) else return true
+  window = backtest.window(example.at) else return true
+  includes(needed, source, window)
+}
+
+pub fn needed_windows(rows: [Example], wanted: [Column], backtest: Backtest? = none) -> Plan {
   require every example in rows { example.keys.size == wanted.size }
 
-  // Every cell's whole window is fetched.
+  // Every cell's whole window is fetched, and so is every outcome's.
   claim provides_all(result, rows, wanted)
+  claim if backtest is some(asked) {
+    every example in rows { provides_outcome(result, asked, example) }
+  }
 
   // No moment of a log is in two windows.
   claim every _, planned in result { are_apart(planned) }
@@ -49,25 +77,40 @@ pub fn needed_windows(rows: [Example], wanted: [Column]) -> Plan {
 
       invariant every i in 0..index { provides(needed, wanted[i], example.keys[i], example.at) }
 
-      add_window(edit needed, column, example.keys[index], example.at)
+      if source_of(column, example.keys[index]) is some(source) {
+        add_window(edit needed, source, column.window(example.at))
+      }
     }
   }
 
+  if backtest is some(asked) { add_outcome_windows(edit needed, asked, rows) }
   merge_each(edit needed)
   needed
 }
 
 spec fn provides_as_much(after: Plan, before: Plan) -> Bool {
-  every column: Column, key: Text, at: Moment {
-    if provides(before, column, key, at) { provides(after, column, key, at) }
+  every source: Source, window: Window {
+    if includes(before, source, window) { includes(after, source, window) }
   }
 }
 
-fn add_window(edit needed: Plan, column: Column, key: Text, at: Moment) {
-  claim provides(needed, column, key, at) and provides_as_much(needed, old needed)
+fn add_outcome_windows(edit needed: Plan, backtest: Backtest, rows: [Example]) {
+  claim every example in rows { provides_outcome(needed, backtest, example) }
+  claim provides_as_much(needed, old needed)
 
-  source = source_of(column, key) else return
-  needed.get_or_insert(source, []).push(column.window(at))
+  for example in rows {
+    if example.subject is some(subject)
+        and outcome_source(backtest, subject) is some(source)
+        and backtest.window(example.at) is some(window) {
+      add_window(edit needed, source, window)
+    }
+  }
+}
+
+fn add_window(edit needed: Plan, source: Source, window: Window) {
+  claim includes(needed, source, window) and provides_as_much(needed, old needed)
+
+  needed.get_or_insert(source, []).push(window)
 }
 
 fn merge_each(edit needed: Plan) {

@@ -1,4 +1,4 @@
-import ./helpers { backlog, hour, hours }
+import ./helpers { backlog, delay, hour, hours }
 
 const north = Source { service: :depots, series: "backlog", key: "north" }
 
@@ -26,3 +26,24 @@ test "columns share a fetch only if they read the same log" {
 }
 
 expect needed_windows([example(10, [""])], [backlog(6h)]).is_empty()
+
+const north_delays = Source { service: :deliveries, series: "delay_minutes", key: "north" }
+
+fn parcel(id: Str, at: Int, key: Str) -> Example {
+  Example { ..example(at, [key]), subject: Subject { key, id } }
+}
+
+test "an outcome's window is merged with those of the columns that read its log" {
+  rows = [parcel("a", 2, "north"), parcel("b", 19, "north"), parcel("c", 40, "north")]
+  expect needed_windows(rows, [backlog(1h)], delay())[north_delays]
+    == [hours(-5, 10), hours(12, 20)]
+
+  column = Column { ..backlog(8h), service: :deliveries, series: "delay_minutes" }
+  needed = needed_windows(rows, [column], delay())
+  expect needed.size == 1 and needed[north_delays] == [hours(-6, 10), hours(11, 20), hours(32, 40)]
+}
+
+test "nothing is fetched for an outcome that can have no records" {
+  rows = [parcel("", 2, "north"), parcel("a", 2, ""), parcel("a", 28, "north")]
+  expect needed_windows(rows, [backlog(1h)], delay()).keys() == [north]
+}
