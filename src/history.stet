@@ -101,7 +101,7 @@ pub fn History.facts(self, window: Window) -> List<Fact> {
   claim identical(result, standing(recorded_in(@records, window), window))
   claim every fact in result { window.has(fact.happened_at) }
 
-  (start, end) = @span(window)
+  (start, end) = span(@records, window)
   var facts = List<Fact>()
   for index in start..end {
     invariant identical(
@@ -131,17 +131,20 @@ pub fn History.has_older_record(self, window: Window) -> Bool {
       or any record in recorded_in(@records, window) { record.happened_at < window.start })
 
   if @began_at is some(began) and began < window.start { return true }
-  (start, end) = @span(window)
+  (start, end) = span(@records, window)
   @records[start..end].any(record => record.happened_at < window.start)
 }
 
-fn History.span(self, window: Window) -> (Int, Int) {
-  claim 0 <= result.0 <= result.1 <= @records.size
-  claim identical(@records[result.0..result.1], recorded_in(@records, window))
+// Returns where the records that were recorded in the window start and end.
+pub fn span(records: [Record], window: Window) -> (Int, Int) {
+  proved require in_recorded_order(records)
 
-  start = @records.partition_point(record => record.recorded_at < window.start)
-  end = @records.partition_point(record => record.recorded_at <= window.end)
-  proof window_is_a_slice(@records, window, start, end)
+  claim 0 <= result.0 <= result.1 <= records.size
+  claim identical(records[result.0..result.1], recorded_in(records, window))
+
+  start = records.partition_point(record => record.recorded_at < window.start)
+  end = records.partition_point(record => record.recorded_at <= window.end)
+  proof window_is_a_slice(records, window, start, end)
   (start, end)
 }
 

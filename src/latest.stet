@@ -22,7 +22,7 @@ data Search { window: Window, start: Int, end: Int }
 pub fn History.latest(self, window: Window) -> Fact? {
   claim identical(result, last_to_happen(standing(recorded_in(@records, window), window)))
 
-  (start, end) = @span(window)
+  (start, end) = span(@records, window)
   search = Search { window, start, end }
   found = @latest_in(@winners, 0, search, none)
   proof latest_record_has_latest_fact(self, search, found)
