@@ -11,6 +11,17 @@ pub type Outcome =
   | early    // it was already known at the example's moment, so there was nothing to predict
   | missing  // the example's key or id is empty
 
+// These are in the order that they're counted.
+pub type State = known | pending | withdrawn | early | missing
+
+pub table Outcome.state(self) -> State {
+  :known(_)  => :known
+  :pending   => :pending
+  :withdrawn => :withdrawn
+  :early     => :early
+  :missing   => :missing
+}
+
 // What an outcome should be, given the whole of its log. No plan, fetch, column or other example
 // comes into it.
 pub spec fn right_outcome(

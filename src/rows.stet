@@ -97,7 +97,7 @@ fn look_up(column: Column, key: Text, at: Moment, histories: Histories) -> Cell 
   cells.cell(column, at, past)
 }
 
-spec fn csv_line(texts: [Text]) -> [u8] { csv.format_row(texts, texts.size, ',') + "\n" }
+pub spec fn csv_line(texts: [Text]) -> [u8] { csv.format_row(texts, texts.size, ',') + "\n" }
 
 pub fn table_csv(headings: [Text], wanted: [Column], built: [Row]) -> Text {
   // After the headings, there's one line for each row, in order, and nothing else.
@@ -131,7 +131,7 @@ fn Row.texts(self) -> List<Text> {
   @fields + @cells.map(cell_text)
 }
 
-fn cell_text(cell: Cell) -> Text {
+pub fn cell_text(cell: Cell) -> Text {
   claim result.is_empty() == (cell is not :value(_))
 
   match cell {
