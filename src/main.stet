@@ -1,14 +1,17 @@
-// known-then EXAMPLES COLUMNS --out TABLE
+// known-then EXAMPLES COLUMNS --out TABLE [--backtest PLAN --outcomes OUTCOMES]
 import cli
 import error
+import file_details
 import io
 import settings
 import tasks
 import web
 import ./api { Archive }
+import ./backtests { Backtest }
 import ./columns { Column }
-import ./examples { Example }
+import ./examples { Example, Sheet }
 import ./history { History, is_fetched }
+import ./outcome_rows
 import ./plan { Plan, Source }
 import ./rows { Histories, Row, are_fetched, is_right_table }
 import ./service { pages_came_from }
@@ -18,13 +21,19 @@ import ./windows { Window, are_apart }
 // prints how many cells are stale or missing. DEPOTS_URL and DELIVERIES_URL say where the two
 // history services are.
 data Options {
-  examples: cli.File,  // the dated examples, as CSV
-  columns: cli.File,   // the column definitions, as JSON
-  out: cli.File,       // where to save the table, as CSV
-}
+  examples: cli.File,   // the dated examples, as CSV
+  columns: cli.File,    // the column definitions, as JSON
+  out: cli.File,        // where to save the table, as CSV
+  backtest: cli.File?,  // the plan for a backtest, as JSON
+  outcomes: cli.File?,  // where to save each example's outcome in that backtest, as CSV
+} where (backtest is none) == (outcomes is none), "--backtest and --outcomes go together"
 
 Options is cli.Cli {
-  examples as "EXAMPLES", columns as "COLUMNS", out as "-o --out TABLE"
+  examples as "EXAMPLES",
+  columns as "COLUMNS",
+  out as "-o --out TABLE",
+  backtest as "--backtest PLAN",
+  outcomes as "--outcomes OUTCOMES"
 }
 
 // Each case holds the message for the user.
@@ -101,20 +110,35 @@ fn Services.fetch_all(self, needed: Plan) -> Histories {
   Map.of_pairs(fetched)
 }
 
-fn Services.rows_for(self, given: [Example], wanted: [Column]) -> List<Row> {
-  require every example in given { example.keys.size == wanted.size }
-
-  claim every archive: Archive {
-    if succeeds and pages_came_from(archive) { is_right_table(result, given, wanted, archive) }
+fn read_input(file: cli.File, options: Options) -> Text {
+  if io.is_same_file(file.path(), options.out.path()) {
+    fail error.other("--out would overwrite it")
   }
 
-  needed = plan.needed_windows(given, wanted)
-  rows.build(given, wanted, @fetch_all(needed))
+  if options.outcomes is some(outcomes) and would_overwrite(outcomes.path(), file.path()) {
+    fail error.other("--outcomes would overwrite it")
+  }
+
+  io.read_text(file.path())
 }
 
-fn read_input(file: cli.File, out: cli.File) -> Text {
-  if io.is_same_file(file.path(), out.path()) { fail error.other("--out would overwrite it") }
-  io.read_text(file.path())
+fn check_outputs_differ(options: Options) {
+  outcomes = options.outcomes else return
+  if would_overwrite(outcomes.path(), options.out.path()) {
+    fail error.other("--outcomes would overwrite the table")
+  }
+}
+
+// Neither file has to exist yet, and a save follows a link even if it leads to nothing.
+fn would_overwrite(output: Path, other: Path) -> Bool {
+  {
+    if io.is_same_file(output, other) { return true }
+    saved = file_details.resolve_link(output)
+    kept = file_details.resolve_link(other)
+    io.is_within(saved, kept) and io.is_within(kept, saved)
+  } catch io.Error { reason: :not_folder | :invalid | :denied, .. } {
+    false  // A path that leads nowhere is reported when it's read or saved.
+  }
 }
 
 // The claims on `run` cover the whole program, since there's no other way to save or to fetch.
@@ -156,21 +180,42 @@ fn run(options: Options) {
   claim if succeeds { io.save returned _ and io.write_stdout returned _ }
 
   services = connect() catch e { fail Failure.bad_input("{e}") }
-  wanted = columns.parse(read_input(options.columns, options.out)) catch e {
+  check_outputs_differ(options) catch e { fail Failure.bad_input("{e}") }
+  wanted = columns.parse(read_input(options.columns, options)) catch e {
     fail Failure.bad_input("the columns file: {e}")
   }
 
-  sheet = examples.parse(read_input(options.examples, options.out), wanted) catch e {
+  backtest = options.backtest.map(file => backtests.parse(read_input(file, options))) catch e {
+    fail Failure.bad_input("the backtest's plan: {e}")
+  }
+
+  sheet = examples.parse(read_input(options.examples, options), wanted, backtest) catch e {
     fail Failure.bad_input("the examples file: {e}")
   }
 
-  built = services.rows_for(sheet.examples, wanted)
+  histories = services.fetch_all(plan.needed_windows(sheet.examples, wanted, backtest))
+  built = rows.build(sheet.examples, wanted, histories)
 
   io.save(options.out.path(), rows.table_csv(sheet.headings, wanted, built)) catch e {
     fail Failure.not_written("can't save the table: {e}")
   }
 
-  io.write_stdout(rows.counts_csv(wanted, built)) catch e {
+  var counts = rows.counts_csv(wanted, built)
+  if backtest is some(asked) {
+    file = options.outcomes else panic("--backtest and --outcomes go together")
+    found = outcome_rows.build(sheet.examples, asked, histories)
+    {
+      // On a disk that ignores case, two new names are only found to be one once the file exists.
+      check_outputs_differ(options)
+      io.save(file.path(), outcome_rows.outcomes_csv(sheet.headings, asked, found))
+    } catch e {
+      fail Failure.not_written("the table was saved, but the outcomes couldn't be: {e}")
+    }
+
+    counts.add("\n" + outcome_rows.counts_csv(found))
+  }
+
+  io.write_stdout(counts) catch e {
     fail Failure.not_written("the table is saved, but its counts couldn't be printed: {e}")
   }
 }

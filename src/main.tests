@@ -492,3 +492,221 @@ test "however two times are written, a row has a record just if it surely came f
     expect read_file("table.csv") == expected
   })
 }
+
+const backtest_command = "{command} --backtest plan.json --outcomes outcomes.csv"
+
+const sample_plan = `
+  {"name": "delay", "service": "deliveries", "series": "delay_minutes", "key": "depot",
+   "id": "parcel", "look_back": "7d", "split": "2027-01-10", "as_of": "2027-01-20"}
+  `
+
+const delay_7d = `
+  [{"name": "delay_7d", "service": "deliveries", "series": "delay_minutes", "key": "depot",
+    "summary": "average", "max_age": "7d"}]
+  `
+
+fn january(day: Int, time: Str = "00:00:00") -> Text { "2027-01-{day.zero_pad(2)}T{time}Z" }
+
+fn log_delay(id: Str, happened: Str, recorded: Str, value: F64?, depot: Str = "north") {
+  entry = Entry { id, happened_at: happened, recorded_at: recorded, value }
+  Peers.append(Logged { service: :deliveries, series: "delay_minutes", key: depot, entry })
+}
+
+fn write_parcels(lines: [Str]) {
+  write_file("examples.csv", "parcel,at,depot\n" + lines.join("\n"))
+}
+
+fn with_backtest(story: fn()) {
+  with_services(() => {
+    write_parcels(["a,2027-01-04,north"])
+    write_file("columns.json", delay_7d)
+    write_file("plan.json", sample_plan)
+    write_file("table.csv", "an earlier table")
+    write_file("outcomes.csv", "earlier outcomes")
+    story()
+  })
+}
+
+fn has_earlier_files() -> Bool {
+  read_file("table.csv") == "an earlier table" and read_file("outcomes.csv") == "earlier outcomes"
+}
+
+// Returns what each example's outcome row has after its own fields, and what was printed.
+fn backtest_of(lines: [Str]) -> (List<Text>, Text) {
+  write_parcels(lines)
+  ran = run_command(backtest_command)
+  expect ran.exit_code == 0
+  saved = read_file("outcomes.csv") else panic("the outcomes were saved")
+  (saved.lines()[1..].map(line => line.split(',').list()[3..].join(",")), ran.stdout)
+}
+
+test "a backtest saves each outcome as of its cutoff, and leaves the table as it would be" {
+  log_delay("a", january(6), january(6), 10.0)
+  log_delay("b", january(9, "12:00:00"), january(11), 20.0)
+  log_delay("a", january(6), january(12), 90.0)
+  log_delay("c", january(12), january(12), 30.0)
+  log_delay("c", january(12), january(15), 35.0)
+  log_delay("d", january(21), january(21), 5.0)
+  expected_table = """
+    parcel,at,depot,delay_7d
+    a,2027-01-04,north,
+    b,2027-01-09,north,10
+    c,2027-01-10,north,10
+    d,2027-01-19,north,35
+
+    """
+  counts = "column,filled,stale,missing\ndelay_7d,3,0,1\n"
+  outcome_counts = "set,known,pending,withdrawn,early,missing\ntrain,1,1,0,0,0\ntest,1,1,0,0,0\n"
+  with_backtest(() => {
+    write_parcels([
+      "a,2027-01-04,north", "b,2027-01-09,north", "c,2027-01-10,north", "d,2027-01-19,north",
+    ])
+    expect run_command(backtest_command) == CommandResult { stdout: "{counts}\n{outcome_counts}" }
+    expect read_file("table.csv") == expected_table
+    expect read_file("outcomes.csv") == """
+      parcel,at,depot,delay_set,delay_state,delay
+      a,2027-01-04,north,train,known,10
+      b,2027-01-09,north,train,pending,
+      c,2027-01-10,north,test,known,35
+      d,2027-01-19,north,test,pending,
+
+      """
+
+    expect run_command(command) == CommandResult { stdout: counts }
+    expect read_file("table.csv") == expected_table
+  })
+}
+
+test "a record from exactly the cutoff counts, as does one from exactly the example's moment" {
+  log_delay("c", january(8), january(8), 9.0)
+  log_delay("d", january(7), january(9), 0.0)
+  log_delay("a", january(10), january(10), 7.0)
+  log_delay("b", january(10), january(10, "00:00:00.000001"), 7.0)
+  with_backtest(() => {
+    (found, printed) = backtest_of([
+      "a,2027-01-08,north", "b,2027-01-08,north", "c,2027-01-08,north", "d,2027-01-08,north",
+    ])
+    expect found == ["train,known,7", "train,pending,", "train,early,", "train,known,0"]
+    expect printed.ends_with("\ntrain,2,1,0,1,0\ntest,0,0,0,0,0\n")
+  })
+}
+
+test "examples that share an id each have their own outcome, together or alone" {
+  log_delay("a", january(6), january(6), 10.0)
+  log_delay("a", january(6), january(8), none)
+  log_delay("a", january(11), january(11), 12.0)
+  lines: List<Str> = ["a,2027-01-05,north", "a,2027-01-07,north", "a,2027-01-10,north"]
+  expected: List<Text> = ["train,withdrawn,", "train,early,", "test,known,12"]
+  with_backtest(() => {
+    expect backtest_of(lines).0 == expected
+    for index, line in lines { expect backtest_of([line]).0 == [expected[index]] }
+  })
+}
+
+test "a fact recorded ahead of time is known once it happens, if it's within look_back" {
+  log_delay("a", january(12), january(3), 15.0)
+  with_backtest(() => {
+    expect backtest_of(["a,2027-01-04,north", "a,2027-01-10,north", "a,2027-01-11,north"]).0
+      == ["train,pending,", "test,known,15", "test,pending,"]
+  })
+}
+
+test "an outcome needs a key and an id, and uses neither another log nor what a cell fetched" {
+  log_delay("s", january(6), january(6), 4.0, depot: "south")
+  log_delay("a", january(22), january(22), 3.0)
+  with_backtest(() => {
+    expect backtest_of([
+      ",2027-01-04,north", "a,2027-01-04,", "s,2027-01-04,north", "a,2027-01-25,north",
+    ]).0 == ["train,missing,", "train,missing,", "train,pending,", "test,pending,"]
+    expect read_file("table.csv") is some(saved) and saved.ends_with("\na,2027-01-25,north,3\n")
+  })
+}
+
+fn expect_refusal(arguments: Str, message: Str) {
+  since = checkpoint()
+  ran = run_command(arguments)
+  expect ran.exit_code == 2 and ran.stdout == "" and ran.stderr.contains(message)
+  expect since.outgoing_calls("GET").is_empty() and has_earlier_files()
+}
+
+test "a plan that's bad, or doesn't suit the table, is refused before any call" {
+  (file, text, message) = each(
+    ("plan.json", sample_plan.replace("01-20", "01-09"), "plan: as_of can't be before split"),
+    ("plan.json", sample_plan.replace("parcel", "box"), "there's no heading called box"),
+    ("plan.json", sample_plan.replace(`"delay"`, `"delay_7d"`), "heading delay_7d repeats"),
+    ("plan.json", Text("[]"), "the backtest's plan: "),
+    ("examples.csv", Text("parcel,at,depot,delay_state\n"), "heading delay_state repeats"),
+  )
+  with_backtest(() => {
+    write_file(file, text)
+    expect_refusal(backtest_command, message)
+  })
+}
+
+test "--backtest and --outcomes are given together or not at all" {
+  option = each("--backtest plan.json", "--outcomes outcomes.csv")
+  with_backtest(() => expect_refusal("{command} {option}", "go together"))
+}
+
+test "neither of a backtest's outputs can overwrite an input" {
+  input = each("examples.csv", "columns.json", "plan.json")
+  (option, output) = each(("--out", "table.csv"), ("--outcomes", "outcomes.csv"))
+  with_backtest(() => {
+    before = read_file(input)
+    expect_refusal(backtest_command.replace(output, "./{input}"), "{option} would overwrite it")
+    expect read_file(input) == before
+  })
+}
+
+test "the two outputs can't be one file, whether or not it exists yet" {
+  name = each("table.csv", "new.csv")
+  outputs = "--out {name} --outcomes {each("", "./")}{name}"
+  with_backtest(() => {
+    expect_refusal(
+      "examples.csv columns.json --backtest plan.json {outputs}",
+      "overwrite the table",
+    )
+    expect read_file("new.csv") is none
+  })
+}
+
+test "if only the outcomes' service fails, both earlier files stay" {
+  with_backtest(() => {
+    write_backlog_column("latest", "12h")
+    set_peer("deliveries", :status(500))
+    ran = run_command(backtest_command)
+    expect ran.exit_code == 3 and ran.stdout == "" and has_earlier_files()
+    expect ran.stderr.contains("from the deliveries service")
+  })
+}
+
+const lone_table = "parcel,at,depot,delay_7d\na,2027-01-04,north,\n"
+
+test "if the outcomes can't be saved, it says that the table was, and prints no counts" {
+  path = each("nowhere/outcomes.csv", "outcomes.csv/below.csv")
+  with_backtest(() => {
+    ran = run_command(backtest_command.replace("outcomes.csv", path))
+    expect ran.exit_code == 1 and ran.stdout == "" and ran.stderr.contains("the table was saved")
+    expect read_file("table.csv") == lone_table
+  })
+}
+
+test "if the table can't be saved, nor are the outcomes" {
+  with_backtest(() => {
+    ran = run_command(backtest_command.replace("table.csv", "nowhere/table.csv"))
+    expect ran.exit_code == 1 and ran.stdout == "" and has_earlier_files()
+  })
+}
+
+test "whatever fails in a backtest, each file is whole or untouched, and the table comes first" {
+  log_delay("a", january(6), january(6), 10.0)
+  outcomes = "parcel,at,depot,delay_set,delay_state,delay\na,2027-01-04,north,train,known,10\n"
+  with_backtest(() => {
+    ran = simulate(() => run_command(backtest_command))
+    has_table = read_file("table.csv") == lone_table
+    if not (has_table and read_file("outcomes.csv") == outcomes) {
+      expect ran.exit_code != 0 and ran.stdout == ""
+      expect has_earlier_files() or (has_table and read_file("outcomes.csv") == "earlier outcomes")
+    }
+  })
+}
