@@ -7,7 +7,9 @@ import server/scenarios {
 }
 import ./fake_services { Entry, FakeServices, Logged, entry_of }
 import ./helpers { hour, record }
-import ./model { Definition, Depot, Event, Heading, Hour, Nudge, Question, Series, Time }
+import ./model {
+  Definition, Depot, Event, FactId, Heading, Hour, Nudge, Question, Series, Time, Trial,
+}
 
 with scenarios
 with Peers = FakeServices.new()
@@ -241,10 +243,12 @@ type RecordsPerHour = Int where 0 <= it <= 3
 type PageSize = Int where 1 <= it <= 9
 
 // Returns the most calls that a log may take, by trying every way to group its merged ranges. Each
-// example needs the hour up to one of `ends`, which are in order.
-fn allowed_calls(recorded: [Int], ends: [Int], page_size: Int) -> Int {
-  range_starts = ends.filter(end => not ends.has(end - 1)).map(end => end - 1)
-  range_ends = ends.filter(end => not ends.has(end + 1))
+// of `needed` is the first and last hour of a range.
+fn allowed_calls(recorded: [Int], needed: [(Int, Int)], page_size: Int) -> Int {
+  starts = Set.of(needed.map(range => range.0)).keys().sorted()
+  ends = Set.of(needed.map(range => range.1)).keys().sorted()
+  range_starts = starts.filter(start => not needed.any(range => range.0 < start <= range.1))
+  range_ends = ends.filter(end => not needed.any(range => range.0 <= end < range.1))
   var allowed: List<Int> = [1]  // for each number of ranges, starting with just the first record
   for last, end in range_ends {
     choices = List.filled_by(last + 1, first => {
@@ -290,7 +294,7 @@ fn check_paging(recorded: [Int], ends: [Int], page_size: Int) {
   })
 
   queries = Peers.queries
-  expect queries.size <= allowed_calls(recorded, ends, page_size)
+  expect queries.size <= allowed_calls(recorded, ends.map(end => (end - 1, end)), page_size)
   searches = queries.filter(query => query["limit"] != "1")
   expect queries.size - searches.size <= 1
   for query in searches {
@@ -709,4 +713,138 @@ test "whatever fails in a backtest, each file is whole or untouched, and the tab
       expect has_earlier_files() or (has_table and read_file("outcomes.csv") == "earlier outcomes")
     }
   })
+}
+
+// Runs a backtest of all the questions and columns, and then of the last question alone with none.
+fn compare_backtest(events: [Event], questions: [Question], wanted: [Definition], asked: Trial) {
+  log = serve(events)
+  with_services(() => {
+    write_file("plan.json", model.plan_text(asked))
+    for (given, named) in [(questions, wanted), (questions.last_items(1), wanted[..0])] {
+      write_file("columns.json", model.columns_text(named))
+      write_file("examples.csv", model.examples_text(given))
+      stdout =
+        "{model.counts_text(log, given, named)}\n{model.outcome_counts_text(log, given, asked)}"
+      expect run_command(backtest_command) == CommandResult { stdout }
+      expect read_file("table.csv") == model.table_text(log, given, named)
+      expect read_file("outcomes.csv") == model.outcomes_text(log, given, asked)
+    }
+  })
+}
+
+test "a backtest gives the outcomes that the model does, and the table that it gives without one" (
+  events: List<Event>,
+  questions: List<Question>,
+  ages: [Hour; 4],
+  asked: Trial,
+) {
+  compare_backtest(events, questions, every_column(ages), asked)
+}
+
+const north_load = Definition {
+  is_delivery: false,
+  series: :load,
+  heading: :depot,
+  summary: "latest",
+  max_age: 1,
+}
+
+fn north_load_backtest(look_back: Hour, times: [Time; 2]) -> Trial {
+  Trial { is_delivery: false, series: :load, heading: :depot, look_back, times }
+}
+
+// Asks about every parcel of the north depot, at each of these moments.
+fn north_parcels(moments: [Time]) -> List<Question> {
+  moments.flat_map(at => FactId.all.map(parcel => Question {
+    depot: :north,
+    destination: :south,
+    at,
+    parcel,
+  }))
+}
+
+test "the model agrees on the outcomes in a single crowded log, which a column reads too" (
+  events: List<Event>,
+  look_back: Hour,
+  cutoffs: [Hour; 2],
+) {
+  crowded = events.map(event => Event {
+    ..event,
+    is_delivery: false,
+    series: :load,
+    depot: :north,
+    happened: Time { hour: event.happened.hour },
+    recorded: Time { hour: event.recorded.hour },
+  })
+
+  asked = north_load_backtest(look_back, [Time { hour: cutoffs[0] }, Time { hour: cutoffs[1] }])
+  hourly = List.filled_by(10, at => Time { hour: at })
+  compare_backtest(crowded, north_parcels(hourly), [north_load], asked)
+}
+
+test "the model agrees on a record within a microsecond of look_back, an example or a cutoff" {
+  // For an example at about hour 3, those are at about hours 1, 3 and 5. Others are at the split.
+  at = each(1, 3, 5)
+  near = Time { hour: at, nudge: each(Nudge.all), zone: :east }
+  on_time = Event {
+    is_delivery: false,
+    series: :load,
+    depot: :north,
+    id: :a,
+    happened: near,
+    recorded: near,
+    amount: 1,
+  }
+
+  events = [
+    on_time,
+    Event { ..on_time, id: :b, recorded: Time { hour: 2 } },
+    Event { ..on_time, id: :c, happened: Time { hour: 4 } },
+  ]
+
+  cutoff = Time { hour: 5, nudge: each(Nudge.all), zone: :west }
+  moments = Nudge.all.flat_map(nudge => [Time { hour: 3, nudge }, Time { hour: 5, nudge }])
+  compare_backtest(events, north_parcels(moments), [north_load], north_load_backtest(2, [
+    cutoff,
+    cutoff,
+  ]))
+}
+
+test "a log that a column and a backtest both read takes no more calls than its ranges allow" (
+  counts: [RecordsPerHour; 24],
+  asked: List<LogHour>,
+  cutoffs: [LogHour; 2],
+  page_size: PageSize,
+) {
+  Peers.set_page_size(page_size)
+  var recorded = List<Int>()
+  for at, count in counts { recorded.grow_by(count, at) }
+  for at in recorded { log_delay("a", "{hour(at)}", "{hour(at)}", 1.0) }
+
+  split = min(cutoffs[0], cutoffs[1])
+  as_of = max(cutoffs[0], cutoffs[1])
+  var needed = List<(Int, Int)>()
+  for at in asked {
+    cutoff = if at < split { split } else { as_of }
+    needed.push((at - 1, at))
+    if at - 2 <= cutoff { needed.push((at - 2, cutoff)) }
+  }
+
+  with_backtest(() => {
+    write_file(
+      "examples.csv",
+      "parcel,at,depot\n" + asked.map(at => "a,{hour(at)},north\n").join(""),
+    )
+    write_file("columns.json", delay_7d.replace(`"7d"`, `"1h"`))
+    write_file(
+      "plan.json",
+      sample_plan
+        .replace("7d", "2h")
+        .replace("2027-01-10", "{hour(split)}")
+        .replace("2027-01-20", "{hour(as_of)}"),
+    )
+    expect run_command(backtest_command).exit_code == 0
+  })
+
+  expect Peers.queries.size <= allowed_calls(recorded, needed, page_size)
 }

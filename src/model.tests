@@ -65,7 +65,7 @@ pub fn in_log_order(events: [Event]) -> List<Event> {
   events.sorted_by(event => event.recorded.nanos())
 }
 
-pub data Question { depot: Depot, destination: Depot, at: Time }
+pub data Question { depot: Depot, destination: Depot, at: Time, parcel: FactId? = none }
 
 pub data Definition {
   is_delivery: Bool,
@@ -79,11 +79,7 @@ pub type Answer = filled(F64) | stale | missing
 
 // `log` is in the order that it was recorded.
 pub fn answer(log: [Event], question: Question, column: Definition) -> Answer {
-  depot = match column.heading {
-    :depot => question.depot
-    :destination => question.destination
-  }
-
+  depot = question.under(column.heading)
   if depot is :unnamed { return :missing }
   now = question.at.rounded_down()
   known = log.filter(
@@ -121,7 +117,7 @@ fn is_too_old(event: Event, now: Int, column: Definition) -> Bool {
     > column.max_age * 3_600_000_000
 }
 
-const headings = "destination,at,depot"
+const headings = "destination,at,depot,parcel"
 
 pub fn table_text(log: [Event], questions: [Question], columns: [Definition]) -> Text {
   var text = Text(headings)
@@ -148,7 +144,16 @@ pub fn counts_text(log: [Event], questions: [Question], columns: [Definition]) -
   text
 }
 
-fn Question.line(self) -> Text { "{@destination.key},{@at.written()},{@depot.key}" }
+fn Question.line(self) -> Text {
+  "{@destination.key},{@at.written()},{@depot.key},{@parcel?.name else ""}"
+}
+
+fn Question.under(self, heading: Heading) -> Depot {
+  match heading {
+    :depot => @depot
+    :destination => @destination
+  }
+}
 
 pub fn examples_text(questions: [Question]) -> Text {
   "{headings}\n" + questions.map(question => question.line()).join("\n")
@@ -167,4 +172,86 @@ pub fn columns_text(columns: [Definition]) -> Text {
       .finish(),
   )
   "[{objects.join(",")}]"
+}
+
+// A backtest's plan. The earlier of its two times is `split`, and the later is `as_of`.
+pub data Trial {
+  is_delivery: Bool,
+  series: Series,
+  heading: Heading,
+  look_back: Hour,
+  times: [Time; 2],
+}
+
+fn Trial.split(self) -> Time { @times.sorted_by(each => each.nanos())[0] }
+fn Trial.as_of(self) -> Time { @times.sorted_by(each => each.nanos())[1] }
+
+data Verdict { set: Text, state: Text, amount: Amount? = none }
+
+fn verdict(log: [Event], question: Question, plan: Trial) -> Verdict {
+  now = question.at.rounded_down()
+  is_training = now < plan.split().rounded_down()
+  set = if is_training { "train" } else { "test" }
+  cutoff = (if is_training { plan.split() } else { plan.as_of() }).rounded_down()
+  depot = question.under(plan.heading)
+  if depot is :unnamed or question.parcel is none { return Verdict { set, state: "missing" } }
+
+  var was_delivered = false, state = "pending", amount: Amount? = none
+  for event in log {
+    if event.is_delivery != plan.is_delivery or event.series != plan.series { continue }
+    if event.depot != depot or event.id != question.parcel { continue }
+    arrived = event.recorded.rounded_up()
+    happened = event.happened.rounded_down()
+    if arrived < now - plan.look_back * 3_600_000_000 or arrived > cutoff { continue }
+    if arrived <= now { was_delivered = event.amount is not none and happened <= now }
+    state = if event.amount is none {
+      "withdrawn"
+    } else if happened > cutoff {
+      "pending"
+    } else {
+      "known"
+    }
+
+    amount = if state == "known" { event.amount } else { none }
+  }
+
+  if was_delivered { Verdict { set, state: "early" } } else { Verdict { set, state, amount } }
+}
+
+pub fn outcomes_text(log: [Event], questions: [Question], plan: Trial) -> Text {
+  var text = "{headings},y_set,y_state,y\n"
+  for question in questions {
+    Verdict { set, state, amount } = verdict(log, question, plan)
+    text.add("{question.line()},{set},{state},{amount.map(each => "{each}") else ""}\n")
+  }
+
+  text
+}
+
+pub fn outcome_counts_text(log: [Event], questions: [Question], plan: Trial) -> Text {
+  verdicts = questions.map(question => verdict(log, question, plan))
+  var text = "set,known,pending,withdrawn,early,missing\n"
+  for set in ["train", "test"] {
+    text.add(set)
+    for state in ["known", "pending", "withdrawn", "early", "missing"] {
+      text.add(",{verdicts.count(each => each.set == set and each.state == state)}")
+    }
+
+    text.add("\n")
+  }
+
+  text
+}
+
+pub fn plan_text(plan: Trial) -> Text {
+  json.object()
+    .put("name", "y")
+    .put("service", if plan.is_delivery { "deliveries" } else { "depots" })
+    .put("series", plan.series.name)
+    .put("key", plan.heading.name)
+    .put("id", "parcel")
+    .put("look_back", "{plan.look_back}h")
+    .put("split", plan.split().written())
+    .put("as_of", plan.as_of().written())
+    .finish()
 }
