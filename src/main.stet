@@ -11,7 +11,7 @@ import ./backtests { Backtest }
 import ./columns { Column }
 import ./examples { Example, Sheet }
 import ./history { History, is_fetched }
-import ./outcome_rows
+import ./outcome_rows { OutcomeRow }
 import ./plan { Plan, Source }
 import ./rows { Histories, Row, are_fetched, is_right_table }
 import ./service { pages_came_from }
@@ -110,6 +110,24 @@ fn Services.fetch_all(self, needed: Plan) -> Histories {
   Map.of_pairs(fetched)
 }
 
+// Returns the table's rows, and the outcome rows if there's a backtest.
+fn Services.rows_for(
+  self,
+  given: [Example],
+  wanted: [Column],
+  backtest: Backtest?,
+) -> (List<Row>, List<OutcomeRow>) {
+  require every example in given { example.keys.size == wanted.size }
+
+  claim every archive: Archive {
+    if succeeds and pages_came_from(archive) { is_right_table(result.0, given, wanted, archive) }
+  }
+
+  histories = @fetch_all(plan.needed_windows(given, wanted, backtest))
+  built = rows.build(given, wanted, histories)
+  (built, if backtest is some(asked) { outcome_rows.build(given, asked, histories) } else { [] })
+}
+
 fn read_input(file: cli.File, options: Options) -> Text {
   if io.is_same_file(file.path(), options.out.path()) {
     fail error.other("--out would overwrite it")
@@ -193,8 +211,7 @@ fn run(options: Options) {
     fail Failure.bad_input("the examples file: {e}")
   }
 
-  histories = services.fetch_all(plan.needed_windows(sheet.examples, wanted, backtest))
-  built = rows.build(sheet.examples, wanted, histories)
+  (built, found) = services.rows_for(sheet.examples, wanted, backtest)
 
   io.save(options.out.path(), rows.table_csv(sheet.headings, wanted, built)) catch e {
     fail Failure.not_written("can't save the table: {e}")
@@ -203,7 +220,6 @@ fn run(options: Options) {
   var counts = rows.counts_csv(wanted, built)
   if backtest is some(asked) {
     file = options.outcomes else panic("--backtest and --outcomes go together")
-    found = outcome_rows.build(sheet.examples, asked, histories)
     {
       // On a disk that ignores case, two new names are only found to be one once the file exists.
       check_outputs_differ(options)
