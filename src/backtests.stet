@@ -26,25 +26,27 @@ pub fn Backtest.set_of(self, at: Moment) -> RowSet {
   if at < @split { :training } else { :testing }
 }
 
-// Returns when the records of an example at this moment may have been recorded, which ends at its
-// cutoff. It's none if the example comes more than `look_back` after that.
-pub fn Backtest.window(self, at: Moment) -> Window? {
-  claim if result is some(window) {
-    window.end == if at < @split { @split } else { @as_of }
-  }
+pub fn Backtest.cutoff(self, at: Moment) -> Moment {
+  claim result == if at < @split { @split } else { @as_of }
 
-  claim every moment: Moment {
-    (result is some(window) and window.has(moment))
-      == (at - moment <= @look_back and moment <= if at < @split { @split } else { @as_of })
-  }
-
-  start = at - @look_back
-  cutoff = match @set_of(at) {
+  match @set_of(at) {
     :training => @split
     :testing => @as_of
   }
+}
 
-  if start <= cutoff { Window { start, end: cutoff } } else { none }
+// Returns when the records of an example at this moment may have been recorded. It's none if the
+// example comes more than `look_back` after its cutoff.
+pub fn Backtest.window(self, at: Moment) -> Window? {
+  claim if result is some(window) { window.end == @cutoff(at) }
+  claim every moment: Moment {
+    (result is some(window) and window.has(moment))
+      == (at - moment <= @look_back and moment <= @cutoff(at))
+  }
+
+  start = at - @look_back
+  end = @cutoff(at)
+  if start <= end { Window { start, end } } else { none }
 }
 
 // The headings that an outcome's row has after its example's own.

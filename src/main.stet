@@ -11,7 +11,7 @@ import ./backtests { Backtest }
 import ./columns { Column }
 import ./examples { Example, Sheet }
 import ./history { History, is_fetched }
-import ./outcome_rows { OutcomeRow }
+import ./outcome_rows { OutcomeRow, are_right_outcomes }
 import ./plan { Plan, Source }
 import ./rows { Histories, Row, are_fetched, is_right_table }
 import ./service { pages_came_from }
@@ -123,6 +123,12 @@ fn Services.rows_for(
     if succeeds and pages_came_from(archive) { is_right_table(result.0, given, wanted, archive) }
   }
 
+  claim every archive: Archive {
+    if succeeds and pages_came_from(archive) and backtest is some(asked) {
+      are_right_outcomes(result.1, given, asked, archive)
+    }
+  }
+
   histories = @fetch_all(plan.needed_windows(given, wanted, backtest))
   built = rows.build(given, wanted, histories)
   (built, if backtest is some(asked) { outcome_rows.build(given, asked, histories) } else { [] })
@@ -168,11 +174,11 @@ fn run(options: Options) {
   claim before io.save(_, _, _) { Services.fetch_all returned _ }
   claim never uses files except [files.read, io.save, io.write_stdout]
 
-  // What's saved is the right table for the examples and columns that were read, if the services'
-  // pages kept to their API.
+  // What's saved first is the right table for the examples and columns that were read, if the
+  // services' pages kept to their API. No backtest comes into it.
   claim before io.save(_, contents, _) {
-    any columns.parse returned wanted {
-      any examples.parse(_, keyed_for) returned sheet {
+    io.save called or any columns.parse returned wanted {
+      any examples.parse(_, keyed_for, _) returned sheet {
         any rows.table_csv(headings, named, built) returned text {
           contents == text.bytes
             and headings == sheet.headings
@@ -186,13 +192,48 @@ fn run(options: Options) {
     }
   }
 
-  // The counts are of that same table, and a run only succeeds once it has written both.
+  // Once that's saved, all that can follow is the right outcomes for the plan that was read.
+  claim before io.save(_, contents, _) {
+    if io.save called {
+      io.save returned _ and any backtests.parse returned asked {
+        any examples.parse(_, _, keyed_for) returned sheet {
+          any outcome_rows.outcomes_csv(headings, named, found) returned text {
+            contents == text.bytes
+              and headings == sheet.headings
+              and named == asked
+              and keyed_for == asked
+              and every archive: Archive {
+                if pages_came_from(archive) {
+                  are_right_outcomes(found, sheet.examples, asked, archive)
+                }
+              }
+          }
+        }
+      }
+    }
+  }
+
+  // The counts are of those same rows, and a run only succeeds once it has written everything.
   claim before io.write_stdout(printed) {
     any rows.table_csv(_, wanted, built) returned _ {
       any rows.counts_csv(named, counted) returned text {
-        printed == text.bytes and named == wanted and identical(counted, built)
+        named == wanted
+          and identical(counted, built)
+          and if options.backtest is none {
+            printed == text.bytes
+          } else {
+            any outcome_rows.outcomes_csv(_, _, found) returned _ {
+              any outcome_rows.counts_csv(tallied) returned more {
+                printed == text.bytes + "\n" + more.bytes and identical(tallied, found)
+              }
+            }
+          }
       }
     }
+  }
+
+  claim before io.write_stdout(_) {
+    io.save never failed and io.save.calls.size == if options.backtest is none { 1 } else { 2 }
   }
 
   claim if succeeds { io.save returned _ and io.write_stdout returned _ }
