@@ -1,13 +1,16 @@
 // SPEC.md's rules, in its own terms. A `log` here is all that a service holds about one thing, of
 // which a run fetches just some windows.
 import ./api { Archive }
+import ./backtests { Backtest }
 import ./cells { cell, right_cell }
 import ./columns { Column }
-import ./examples { Example }
+import ./examples { Example, Subject }
 import ./history {
   Fact, History, Record, fetching_keeps_window, in_recorded_order, is_fetched, recorded_in,
   standing,
 }
+import ./outcome_rows { OutcomeRow, is_right_outcome_row }
+import ./outcomes { own_records, right_outcome }
 import ./plan { Source }
 import ./rows { Row, is_right_table, log_for }
 import ./windows { Window }
@@ -142,4 +145,76 @@ pub proof fn other_examples_change_nothing(
   // Inside the cell's window, each fetch has just what the log has.
   fetching_keeps_window(log, one_fetch, column.window(at))
   fetching_keeps_window(log, other_fetch, column.window(at))
+}
+
+pub spec data OutcomeRun { archive: Archive, example: Example, saved: OutcomeRow }
+
+// Two runs of a backtest give an example the same outcome row, whatever columns and other examples
+// each had, and however their logs differ after its cutoff. So nothing that's recorded after
+// `split` changes a training row.
+pub proof fn an_outcome_depends_only_on_its_cutoffs_past(
+  backtest: Backtest,
+  one: OutcomeRun,
+  other: OutcomeRun,
+) {
+  require is_right_outcome_row(one.saved, one.example, backtest, one.archive)
+  require is_right_outcome_row(other.saved, other.example, backtest, other.archive)
+  require one.example == Example { ..other.example, keys: one.example.keys }
+  require every source: Source {
+    cutoff = if one.saved.set is :training { backtest.split } else { backtest.as_of }
+    identical(
+      known_at(cutoff, one.archive.log(source)),
+      known_at(cutoff, other.archive.log(source)),
+    )
+  }
+
+  claim identical(one.saved, other.saved)
+
+  if one.example.subject is some(subject) {
+    at = one.example.at
+    own_records_are_known_at_cutoff(
+      backtest,
+      subject.id,
+      at,
+      outcome_rows.log_for(backtest, subject, one.archive),
+    )
+    own_records_are_known_at_cutoff(
+      backtest,
+      subject.id,
+      at,
+      outcome_rows.log_for(backtest, subject, other.archive),
+    )
+  }
+}
+
+proof fn own_records_are_known_at_cutoff(backtest: Backtest, id: Text, at: Moment, log: [Record]) {
+  claim identical(
+    own_records(backtest, id, at, known_at(backtest.cutoff(at), log)),
+    own_records(backtest, id, at, log),
+  )
+
+  if log.size > 0 {
+    own_records_are_known_at_cutoff(backtest, id, at, log[..log.size - 1])
+  }
+}
+
+// A known outcome had both happened and arrived by `as_of`, and by `split` if it's for training,
+// but not by its example's own moment.
+pub proof fn a_known_outcome_is_honest(
+  backtest: Backtest,
+  subject: Subject,
+  at: Moment,
+  log: [Record],
+  value: F64,
+) {
+  require right_outcome(backtest, subject, at, log) is :known(found) and identical(found, value)
+
+  claim any record in log {
+    record.id == subject.id
+      and (record.value is some(given) and identical(F64(given), value))
+      and at < max(record.happened_at, record.recorded_at) <= backtest.as_of
+      and if at < backtest.split {
+        max(record.happened_at, record.recorded_at) <= backtest.split
+      }
+  }
 }

@@ -143,6 +143,9 @@ fn OutcomeRow.texts(self) -> List<Text> {
 fn counts_headings() -> List<Text> { ["set"] + State.all.map(state => Text(state.name)) }
 
 fn count_texts(built: [OutcomeRow], set: RowSet) -> List<Text> {
+  // Each of the set's rows is counted once.
+  claim State.all.sum(state => count_rows(built, set, state)) == built.count(row => row.set == set)
+
   [set.label] + State.all.map(state => "{count_rows(built, set, state)}")
 }
 
