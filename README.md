@@ -1,7 +1,7 @@
 # What Was Known Then
 
 Builds a table of past delivery predictions from two history services, giving each row only the
-facts that had arrived by its own moment.
+facts that had arrived by its own moment. For a backtest, it also gives each example its outcome.
 
 ## Running it
 
@@ -43,6 +43,58 @@ row like any other, but **that row may change in a later run**, as more facts ar
 
 A fact's age counts from when it happened, or from when it was recorded if that was earlier.
 
+## A backtest
+
+    python3 demo/services.py tmp/main demo/examples.csv demo/columns.json --out tmp/table.csv \
+      --backtest demo/backtest.json --outcomes tmp/outcomes.csv
+
+Those two options go together. The table and its counts are the same as without them, and it also
+saves one outcome row for each example, in order:
+
+    parcel,at,depot,delay_set,delay_state,delay
+    p4,2027-01-04T09:00:00Z,north,train,pending,
+    p5,2027-01-04T12:00:00Z,north,train,withdrawn,
+    p6,2027-01-06T09:00:00Z,north,test,known,20
+    p7,2027-01-04T09:00:00Z,south,train,known,15
+
+The split is at the start of January 6. p7's delay wasn't corrected to 50 until the 7th, so training
+still has 15. p4 wasn't delivered until after the split, so it's *pending*. After the table's counts
+and a blank line, it prints:
+
+    set,known,pending,withdrawn,early,missing
+    train,1,1,1,0,0
+    test,1,0,0,0,0
+
+**Pending rows tend to be the slow parcels,** as p4 is, **so dropping them flatters a predictor too.**
+And **an outcome may change in a later run if its cutoff is in the future.**
+
+**The plan** is a JSON object, as in demo/backtest.json, with exactly these fields:
+
+| Field | Meaning |
+|-|-|
+| `name` | the outcome's heading, which also names the `_set` and `_state` headings |
+| `service`, `series`, `key` | its log, as for a column |
+| `id` | the heading under which each example gives its fact's id, which is matched exactly |
+| `look_back` | how long before an example its fact may have been recorded, written like `max_age` |
+| `split`, `as_of` | moments, written like `at`. `as_of` can't be before `split` |
+
+An example before `split` is in `train`, and its *cutoff* is `split`. Any other is in `test`, and its
+cutoff is `as_of`. Its records are those with its id that were recorded from `look_back` before its
+moment through its cutoff, both ends included. Several examples may share an id. Its state is the
+first of these that fits, and only `known` has a value:
+
+| State | Meaning |
+|-|-|
+| `missing` | Its key or id is empty. |
+| `early` | There was nothing left to predict. The last of its records to arrive by its own moment has a value, and had happened by then. |
+| `withdrawn` | Its last record has a null value. |
+| `known` | Its last record had happened by the cutoff, and that record's value is the outcome. |
+| `pending` | Anything else, such as having no records. |
+
+Nothing is saved until all the fetching has succeeded, and the table is saved first. If the outcomes
+then can't be saved, it says so and exits with 1, and **any earlier outcomes stay beside the new
+table.**
+
 ## What a service has to provide
 
     GET /records?series=backlog&key=north&recorded_after=…&recorded_through=…&limit=1000&cursor=…
@@ -60,16 +112,16 @@ A fact's age counts from when it happened, or from when it was recorded if that 
   withdraws the fact.
 
 ## How a log is fetched
-The ranges that a log's cells need are merged, and one search runs from the start of the earliest to
-the end of the latest. Whenever a page ends in a gap between two ranges, a new search starts at the
-next range. So nearby examples share calls, and the rest of a long gap is skipped. One more call
-gets the log's first record, to tell stale cells from missing ones.
+The ranges that a log's cells and outcomes need are merged, and one search runs from the start of the
+earliest to the end of the latest. Whenever a page ends in a gap between two ranges, a new search
+starts at the next range. So nearby examples share calls, and the rest of a long gap is skipped. One
+more call gets the log's first record, to tell stale cells from missing ones.
 
 Whatever the page size, a log takes at most two calls more than reading it straight through, and a
 lone range at most one more than searching for it alone. NOTES.md has the exact rule.
 
-Records from between ranges change no cell, but every page is checked in full. So **a record that
-can't be read fails the run even if it lies between ranges,** where no cell needs it.
+Records from between ranges change no cell or outcome, but every page is checked in full. So **a
+record that can't be read fails the run even if it lies between ranges,** where nothing needs it.
 
 ## What's proved and what's tested
 
@@ -80,7 +132,7 @@ log that grows while it's being fetched, before its latest range has ended, may 
 that:
 - Each saved cell is what the whole log of its column's service and series, and its example's key,
   gives at its row's moment. That covers planning, paging and building the rows (`run` in
-  src/main.stet).
+  src/main.stet). It holds with or without a backtest, so an outcome's records change no cell.
 - A log's fetch keeps just the records in its ranges, each once and in order, wherever pages end.
 - Two runs give an example the same row, whatever other examples they have, and whatever was
   recorded after its moment (src/guarantees.stet).
@@ -90,18 +142,26 @@ that:
 - `minimum` and `maximum` are the least and greatest of those values. `latest` is the last fact to
   happen, and a tie goes to the later record. `average` is their floating-point sum over their
   number, with no bound proved on its rounding.
+- Each saved outcome row has the set, state and value that the rules above give from its whole log.
+- Two runs of a backtest give an example the same outcome row, whatever columns and other examples
+  they have, and whatever was recorded after its cutoff.
+- A known outcome is the value of a record with its id, which had both happened and arrived by its
+  cutoff, but not by the example's own moment.
 
 Each of these is proved of the step that does it, whatever the services send:
-- There are as many examples as the file has rows, and each one's moment and keys come from its
+- There are as many examples as the file has rows, and each one's moment, keys and id come from its
   fields under the right headings.
 - Every example yields exactly one row, in order, with its own fields. The CSV has just the headings
-  and those rows, and a cell's text is empty exactly when it has no value.
-- The planned ranges cover all that each cell needs, and those of one log don't overlap.
+  and those rows, and a cell's text is empty exactly when it has no value. The same goes for the
+  outcome rows, whose value is empty exactly when it isn't known.
+- The planned ranges cover all that each cell and outcome needs, and those of one log don't overlap.
 - Apart from the call for a log's first record, each search starts and ends in a planned range. Its
   next page is only asked for if the last one ended in such a range.
-- The table isn't saved until the fetching has succeeded, and a log's fetch doesn't succeed if one
+- Neither file is saved until the fetching has succeeded, and a log's fetch doesn't succeed if one
   of its pages was refused or couldn't be had.
-- The counts are taken from the rows that were saved, and count each of a column's cells once.
+- The outcomes are only saved once the table has been, and no counts are printed unless both were.
+- The counts are taken from the rows that were saved, and count each of a column's cells once, and
+  each outcome row once.
 
 No proof says that a run succeeds. The tests show that.
 
@@ -116,18 +176,21 @@ backdate `recorded_at`, and to have kept to its order in the pages that are skip
   many page sizes, and test/shared_calls.py counts the calls for a year of history.
 - Turning a search into a URL, turning a reply's JSON into records, rounding their times, retrying,
   and which address each service has.
-- Reading the two files: the column definitions, the text and order of the examples' fields, and
-  what moment a timestamp means.
-- How a number is written, the order of a line's three counts, the messages and the exit codes.
-- That a kill, a power cut or a failing disk leaves the table whole or untouched.
+- Reading the inputs: the column definitions, a backtest's plan, the text and order of the examples'
+  fields, and what moment a timestamp means. Refusing headings or files that clash.
+- How a number, a set and a state are written, which of a line's counts is which, the messages and
+  the exit codes. Which file each output is saved to.
+- That a kill, a power cut or a failing disk leaves each file whole or untouched.
 
-The whole command is compared with a plain model, on several series, key headings and time zones,
-and on records a microsecond or a nanosecond from either end of a window. It's also run across
-a leap second, under simulated faults, and on real sockets.
+The whole command, with and without a backtest, is compared with a plain model, on several series,
+key headings and time zones, and on records a microsecond or a nanosecond from either end of a
+window. It's also run across a leap second, under simulated faults, and on real sockets.
 
 ## Size
 Everything is held in memory. 100,000 examples over 260,000 records took about a second. Ten times
-as many of each took 35 s and 630 MB.
+as many of each took 35 s and 630 MB. A backtest of 100,000 examples on 262,800 records took 264
+calls and 1.5 s, and ten such logs took 13 s and 1.4 GB. An outcome's range runs to its cutoff, so
+one early example has its log read all the way to `split`.
 
 With a `max_age` of 90m, 20,000 examples on 20 hourly logs take 200 calls, or about a second at
 20 ms a call. Ranges that are more than a page apart still take a call each, one after another, and

@@ -2,10 +2,7 @@
 set -e
 # Checks a backtest's outputs against real links, and paths that can't be saved.
 demo="$(dirname "$0")/../demo"
-cat > plan.json <<END
-{"name": "delay", "service": "deliveries", "series": "delay_minutes", "key": "depot",
- "id": "parcel", "look_back": "7d", "split": "2027-01-10", "as_of": "2027-01-20"}
-END
+cat "$demo/backtest.json" > plan.json
 
 # Takes the exit code, a part of the message, and the two outputs.
 expect() {
