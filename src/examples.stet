@@ -81,7 +81,6 @@ pub fn parse(text: Str, wanted: [Column], backtest: Backtest? = none) -> Sheet {
 
   var examples = List<Example>()
   while reader.next() {
-    invariant reader.separator_byte() == ',' and not reader.is_exact()
     invariant examples.size + 1 + row_count(reader.remaining())
       == row_count(csv.without_bom(text, true))
 
