@@ -188,7 +188,7 @@ window. It's also run across a leap second, under simulated faults, and on real 
 
 ## Size
 Everything is held in memory. 100,000 examples over 260,000 records took about a second. Ten times
-as many of each took 35 s and 630 MB. A backtest of 100,000 examples on 262,800 records took 264
+as many of each took 48 s and 680 MB. A backtest of 100,000 examples on 262,800 records took 264
 calls and 1.5 s, and ten such logs took 13 s and 1.4 GB. An outcome's range runs to its cutoff, so
 one early example has its log read all the way to `split`.
 
