@@ -1,12 +1,18 @@
 # Notes
 
 ## Open questions
-None.
+- Is a column with `ahead` meant to see what's recorded between its row's moment and its target? The
+  ticket has its cell worked out for the target "just as it's worked out for the row's moment", which
+  would let that in. SPEC.md and rule 1 forbid it, so it doesn't.
+- Should an `ahead` that's longer than `max_age` be refused? Such a column can never have a value,
+  since all that's known is too old by its target. The ticket gives no limit, so it's accepted.
 
 ## Rules that always hold
-1. No cell uses a fact or a correction that was recorded after its row's moment.
+1. No cell uses a fact or a correction that was recorded after its row's moment, whatever its
+   column's `ahead`.
 2. A cell uses each fact as it stood at that moment: once, as last corrected, and not if withdrawn.
-3. A value that's older than its column allows is left empty, and every empty cell is counted.
+3. A value that's older at its column's *target* (the row's moment plus `ahead`) than the column
+   allows is left empty, and every empty cell is counted.
 4. Every example yields exactly one row, in the order given.
 5. A row is the same whichever other examples were requested alongside it, and whatever was
    fetched for them.
@@ -19,6 +25,8 @@ None.
 10. Nothing that's fetched for an outcome changes the table or its counts.
 11. Every example has exactly one outcome row, the same whichever other examples and columns were
     requested.
+12. A run in which every `ahead` is zero has the cells, counts and calls of one with no `ahead`.
+13. A column's `ahead` changes no other column, and no example's set or outcome.
 
 ## Other rules
 - However a log's merged ranges are divided into groups of neighbors, it takes no more calls than
@@ -26,16 +34,20 @@ None.
   for any page size, and doesn't count retries.
 - Apart from its first record, nothing is asked for from before a log's earliest range or after its
   latest.
+- A cell's range runs from `max_age` before its target through its row's moment. There's none if
+  `ahead` is longer than `max_age`, but its log is still asked for its first record.
 - A record from between ranges changes no cell, outcome or count, but is checked like any other.
 - The services are "depots" and "deliveries", and take no credentials. A reply has no total, so a
   record that a service leaves out gives a wrong or empty cell, with no warning.
-- Stale and missing are two counts. An empty cell is *stale* if a record too old for its column had
-  arrived by the row's moment, even one that was withdrawn since. Otherwise it's *missing*.
+- Stale and missing are two counts. An empty cell is *stale* if a record that's too old at its
+  target had arrived by the row's moment, even one that was withdrawn since. Otherwise it's *missing*.
 - An example dated in the future gets a row like any other.
-- A record from exactly the row's moment is known, and a fact exactly `max_age` old is allowed.
+- A record from exactly the row's moment is known. A fact that happens exactly at the target is
+  used, and so is one that's exactly `max_age` old then.
 - A fact's age counts from when it happened, so correcting its value doesn't make it fresh.
-- A fact recorded ahead of time isn't used until it happens, and ages from when it was recorded. So
-  with a `max_age` of 12h, one that happened an hour ago but was recorded two days ago isn't used.
+- A fact recorded ahead of time is only used if it happens by the target, and ages from when it was
+  recorded. So with a `max_age` of 12h, one that happened an hour ago but was recorded two days ago
+  isn't used.
 - `latest` is the last fact to happen. A tie goes to the one whose record is later in the log, as
   does a tie between two versions of a fact.
 - `average` gives each fact the same weight. It's added up in floating point, so three facts of 0.1
