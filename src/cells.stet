@@ -1,6 +1,6 @@
 // Works out one cell of the table from a history.
 import ./columns { Column, Summary }
-import ./history { Fact, History, Record, in_recorded_order, is_fetched, recorded_in, standing }
+import ./history { Fact, History, Record, Scope, facts_in, in_recorded_order, is_fetched }
 import ./windows { Window, covers_all_of }
 
 pub type Cell =
@@ -24,7 +24,7 @@ pub spec fn summary_of(summary: Summary, facts: [Fact]) -> F64? {
 // What a cell should be, given the whole of its log. No plan, fetch or other example comes into it.
 pub spec fn right_cell(column: Column, at: Moment, log: [Record]) -> Cell {
   window = column.window(at)
-  facts = standing(recorded_in(log, window), window)
+  facts = facts_in(log, column.scope(at))
   if summary_of(column.summary, facts) is some(value) { return :value(value) }
   is_stale = any record in log {
     record.recorded_at <= at
@@ -36,11 +36,11 @@ pub spec fn right_cell(column: Column, at: Moment, log: [Record]) -> Cell {
 
 pub fn cell(column: Column, at: Moment, past: History) -> Cell {
   // A cell is empty just when no fact was both known and young enough.
-  claim (result is :value(_)) == (past.facts(column.window(at)).size > 0)
+  claim (result is :value(_)) == (past.facts(column.scope(at)).size > 0)
 
   // Its value comes from those facts alone.
   claim if result is :value(value) {
-    identical(summary_of(column.summary, past.facts(column.window(at))), some(value))
+    identical(summary_of(column.summary, past.facts(column.scope(at))), some(value))
   }
 
   // It's what the whole log would give, as long as its window was fetched.
@@ -54,20 +54,20 @@ pub fn cell(column: Column, at: Moment, past: History) -> Cell {
     history.fetching_keeps_window(log, fetched, column.window(at))
   }
 
-  window = column.window(at)
-  if summarize(column.summary, past, window) is some(value) { return :value(value) }
-  if past.has_older_record(window) { :stale } else { :missing }
+  scope = column.scope(at)
+  if summarize(column.summary, past, scope) is some(value) { return :value(value) }
+  if past.has_older_record(scope.recorded) { :stale } else { :missing }
 }
 
-fn summarize(summary: Summary, past: History, window: Window) -> F64? {
-  claim (result is none) == past.facts(window).is_empty()
-  claim identical(result, summary_of(summary, past.facts(window)))
+fn summarize(summary: Summary, past: History, scope: Scope) -> F64? {
+  claim (result is none) == past.facts(scope).is_empty()
+  claim identical(result, summary_of(summary, past.facts(scope)))
 
   match summary {
-    :latest => past.latest(window)?.value
-    :average => average(past.facts(window))
-    :minimum => past.facts(window).min_by(fact => fact.value)?.value
-    :maximum => past.facts(window).max_by(fact => fact.value)?.value
+    :latest => past.latest(scope)?.value
+    :average => average(past.facts(scope))
+    :minimum => past.facts(scope).min_by(fact => fact.value)?.value
+    :maximum => past.facts(scope).max_by(fact => fact.value)?.value
   }
 }
 

@@ -1,6 +1,7 @@
 // Column definitions, and reading them from JSON.
 import json { Json }
 import time
+import ./history { Scope }
 import ./windows { Window }
 
 pub type Service = depots | deliveries
@@ -24,6 +25,10 @@ pub fn Column.window(self, at: Moment) -> Window {
   }
 
   Window { start: at - @max_age, end: at }
+}
+
+pub fn Column.scope(self, at: Moment) -> Scope {
+  Scope { recorded: @window(at), happened: @window(at) }
 }
 
 pub type Name = Text where not it.is_blank(), "can't be blank"

@@ -13,6 +13,9 @@ pub data Record { id: Text, happened_at: Moment, recorded_at: Moment, value: Val
 
 pub data Fact { happened_at: Moment, value: Value }
 
+// When a fact must have been recorded, and when it must happen, for a cell to use it.
+pub data Scope { recorded: Window, happened: Window }
+
 pub spec fn in_recorded_order(records: [Record]) -> Bool {
   every j in 0..records.size {
     every i in 0..j { records[i].recorded_at <= records[j].recorded_at }
@@ -34,6 +37,10 @@ pub spec fn standing(records: [Record], window: Window) -> [Fact] {
   if not (window.start <= first.happened_at <= window.end) { return rest }
   value = first.value else return rest
   [Fact { happened_at: first.happened_at, value }] + rest
+}
+
+pub spec fn facts_in(records: [Record], scope: Scope) -> [Fact] {
+  standing(recorded_in(records, scope.recorded), scope.happened)
 }
 
 // Whether `next` is the position of the next record with this one's id, or the end if there's none.
@@ -95,21 +102,20 @@ fn find_next_versions(records: [Record]) -> List<Int> {
   next_versions
 }
 
-// Returns the facts that happened in the window, as they stood at its end. A fact that was recorded
-// ahead of time is as old as its record, so both of its times have to be in the window.
-pub fn History.facts(self, window: Window) -> List<Fact> {
-  claim identical(result, standing(recorded_in(@records, window), window))
-  claim every fact in result { window.has(fact.happened_at) }
+// Returns the scope's facts, as they stood once its last record had arrived.
+pub fn History.facts(self, scope: Scope) -> List<Fact> {
+  claim identical(result, facts_in(@records, scope))
+  claim every fact in result { scope.happened.has(fact.happened_at) }
 
-  (start, end) = span(@records, window)
+  (start, end) = span(@records, scope.recorded)
   var facts = List<Fact>()
   for index in start..end {
     invariant identical(
-      facts + standing(@records[index..end], window),
-      standing(@records[start..end], window),
+      facts + standing(@records[index..end], scope.happened),
+      standing(@records[start..end], scope.happened),
     )
 
-    if @fact_at(index, end, window) is some(fact) { facts.push(fact) }
+    if @fact_at(index, end, scope.happened) is some(fact) { facts.push(fact) }
   }
 
   facts

@@ -1,4 +1,4 @@
-// Finds a window's latest fact by the history's tournament, so a long window costs little more than
+// Finds a scope's latest fact by the history's tournament, so a long window costs little more than
 // a short one.
 part of history
 
@@ -15,18 +15,18 @@ pub spec fn last_to_happen(facts: [Fact]) -> Fact? {
   if first.happened_at > rest.happened_at { first } else { rest }
 }
 
-// A search of the records from `start` up to `end`, which are those recorded in the window.
+// A search of the records from `start` up to `end`, for facts that happened in the window.
 data Search { window: Window, start: Int, end: Int }
 
-// Returns the last of the window's facts to happen, without reading them all.
-pub fn History.latest(self, window: Window) -> Fact? {
-  claim identical(result, last_to_happen(standing(recorded_in(@records, window), window)))
+// Returns the last of the scope's facts to happen, without reading them all.
+pub fn History.latest(self, scope: Scope) -> Fact? {
+  claim identical(result, last_to_happen(facts_in(@records, scope)))
 
-  (start, end) = span(@records, window)
-  search = Search { window, start, end }
+  (start, end) = span(@records, scope.recorded)
+  search = Search { window: scope.happened, start, end }
   found = @latest_in(@winners, 0, search, none)
   proof latest_record_has_latest_fact(self, search, found)
-  @fact_at(try found, end, window)
+  @fact_at(try found, end, scope.happened)
 }
 
 spec fn History.counts(self, search: Search, index: Int) -> Bool {
