@@ -1,6 +1,6 @@
 // A backtest's plan, and reading it from JSON.
 import json { Json }
-import ./columns { MaxAge, Name, Service }
+import ./columns { Length, Name, Service }
 import ./examples
 import ./windows { Window }
 
@@ -10,7 +10,7 @@ pub data Backtest {
   series: Text,
   key: Text,  // the heading under which each example says which log its fact is in
   id: Text,   // the heading under which it gives that fact's id
-  look_back: MaxAge,
+  look_back: Length,
   split: Moment,
   as_of: Moment,
 } where split <= as_of
@@ -78,7 +78,7 @@ pub Problem is Shown {
 pub fn parse(text: Str) -> Backtest {
   definition = json.decode_strict<Definition>(text)
   Definition { name, service, series, key, id, .. } = definition
-  look_back = columns.parse_max_age(definition.look_back) else fail Problem.bad_look_back
+  look_back = columns.parse_length(definition.look_back) else fail Problem.bad_look_back
   split = examples.parse_moment(definition.split) else fail Problem.bad_moment("split")
   as_of = examples.parse_moment(definition.as_of) else fail Problem.bad_moment("as_of")
   if as_of < split { fail Problem.as_of_before_split }

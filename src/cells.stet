@@ -21,40 +21,57 @@ pub spec fn summary_of(summary: Summary, facts: [Fact]) -> F64? {
   }
 }
 
-// What a cell should be, given the whole of its log. No plan, fetch or other example comes into it.
+pub spec fn usable_facts(column: Column, at: Moment, records: [Record]) -> [Fact] {
+  if column.scope(at) is some(scope) { facts_in(records, scope) } else { [] }
+}
+
+// What a cell should be, given the whole of its log. No plan, fetch, other column or other example
+// comes into it.
 pub spec fn right_cell(column: Column, at: Moment, log: [Record]) -> Cell {
-  window = column.window(at)
-  facts = facts_in(log, column.scope(at))
-  if summary_of(column.summary, facts) is some(value) { return :value(value) }
+  if summary_of(column.summary, usable_facts(column, at, log)) is some(value) {
+    return :value(value)
+  }
+
   is_stale = any record in log {
     record.recorded_at <= at
-      and (record.recorded_at < window.start or record.happened_at < window.start)
+      and (column.is_too_old(at, record.recorded_at) or column.is_too_old(at, record.happened_at))
   }
 
   if is_stale { :stale } else { :missing }
 }
 
+// Whether these windows take in every record that a cell may use.
+pub spec fn covers_cell(fetched: [Window], column: Column, at: Moment) -> Bool {
+  if column.scope(at) is some(scope) { covers_all_of(fetched, scope.recorded) } else { true }
+}
+
 pub fn cell(column: Column, at: Moment, past: History) -> Cell {
   // A cell is empty just when no fact was both known and young enough.
-  claim (result is :value(_)) == (past.facts(column.scope(at)).size > 0)
+  claim (result is :value(_)) == (usable_facts(column, at, past.records).size > 0)
 
   // Its value comes from those facts alone.
   claim if result is :value(value) {
-    identical(summary_of(column.summary, past.facts(column.scope(at))), some(value))
+    identical(summary_of(column.summary, usable_facts(column, at, past.records)), some(value))
   }
 
   // It's what the whole log would give, as long as its window was fetched.
   claim every log: List<Record>, fetched: List<Window> {
     if in_recorded_order(log)
         and is_fetched(past, log, fetched)
-        and covers_all_of(fetched, column.window(at)) {
+        and covers_cell(fetched, column, at) {
       identical(result, right_cell(column, at, log))
     }
   } by {
-    history.fetching_keeps_window(log, fetched, column.window(at))
+    if column.scope(at) is some(scope) {
+      history.fetching_keeps_window(log, fetched, scope.recorded)
+    }
   }
 
-  scope = column.scope(at)
+  scope = column.scope(at) else {
+    // Whatever had arrived is too old.
+    return if past.began_at is some(began) and began <= at { :stale } else { :missing }
+  }
+
   if summarize(column.summary, past, scope) is some(value) { return :value(value) }
   if past.has_older_record(scope.recorded) { :stale } else { :missing }
 }

@@ -1,3 +1,4 @@
+import ./columns { Length }
 import ./helpers { backlog, history_of, hour, record }
 import ./history { Record }
 
@@ -57,4 +58,46 @@ test "an old fact that hasn't arrived yet doesn't even make a cell stale" {
 test "the largest values average without overflowing" {
   log = [record("a", 1, 1, 1e100), record("b", 2, 2, 1e100)]
   expect cell_at(2, each(Summary.all), log) == :value(1e100)
+}
+
+fn cell_ahead(at: Int, ahead: Length, summary: Summary, log: [Record]) -> Cell {
+  cell(Column { ..backlog(6h), summary, ahead }, hour(at), history_of(log))
+}
+
+test "looking ahead sees nothing that's recorded between the row's moment and its target" {
+  summary = each(Summary.all)
+  known = record("a", happened: 5, recorded: 2, value: 10.0)
+  later = each(
+    record("a", 5, 4, 99.0),
+    record("a", 5, 4, none),
+    record("a", 9, 4, 10.0),
+    record("b", 6, 4, 99.0),
+    record("b", -9, 4, 99.0),
+  )
+  expect cell_ahead(3, 3h, summary, [known, later]) == :value(10.0)
+  expect cell_ahead(3, 3h, summary, [later]) == :missing
+}
+
+test "with ahead equal to max_age, only a record from exactly the row's moment is young enough" {
+  summary = each(Summary.all)
+  log = [record("a", happened: 5, recorded: 3, value: 10.0)]
+  expect cell_ahead(2, 6h, summary, log) == :missing
+  expect cell_ahead(3, 6h, summary, log) == :value(10.0)
+  expect cell_ahead(4, 6h, summary, log) == :stale
+}
+
+test "with ahead beyond max_age, a cell is missing until a record arrives, and then stale" {
+  (ahead, summary) = (each(6h + 1us, 9h, 24h * 365 * 30_000), each(Summary.all))
+  log = [record("a", happened: 5, recorded: 3, value: 10.0)]
+  expect cell_ahead(2, ahead, summary, log) == :missing
+  expect cell_ahead(3, ahead, summary, log) == :stale
+  expect cell_ahead(3, ahead, summary, []) == :missing
+}
+
+test "ages are exact even if the target is beyond the last Moment" {
+  ahead = 24h * 365 * 30_000
+  column = Column { ..backlog(ahead + 2h), ahead }
+  past = history_of([record("a", happened: 1_000_000, recorded: 3, value: 10.0)])
+  expect cell(column, hour(5), past) == :value(10.0)
+  expect cell(column, hour(6), past) == :stale
 }

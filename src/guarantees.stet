@@ -2,7 +2,7 @@
 // which a run fetches just some windows.
 import ./api { Archive }
 import ./backtests { Backtest }
-import ./cells { cell, right_cell }
+import ./cells { cell, covers_cell, right_cell, usable_facts }
 import ./columns { Column }
 import ./examples { Example, Subject }
 import ./history {
@@ -53,7 +53,7 @@ proof fn only_the_past_counts(column: Column, at: Moment, log: [Record]) {
 
   claim identical(right_cell(column, at, log), right_cell(column, at, known_at(at, log)))
 
-  window_is_in_the_past(log, column.window(at))
+  if column.scope(at) is some(scope) { window_is_in_the_past(log, scope.recorded) }
 }
 
 proof fn window_is_in_the_past(log: [Record], window: Window) {
@@ -62,14 +62,14 @@ proof fn window_is_in_the_past(log: [Record], window: Window) {
   if log.size > 0 { window_is_in_the_past(log[..log.size - 1], window) }
 }
 
-// Whether a row at this moment may use the record at `index`: it had arrived and happened, it's
-// young enough, and nothing had replaced it by then.
+// Whether a row at this moment may use the record at `index`: it had arrived by then and nothing
+// had replaced it, and at the column's target it has happened and is young enough.
 spec fn is_usable(column: Column, at: Moment, log: [Record], index: Int) -> Bool {
   record = log.get(index) else return false
   record.recorded_at <= at
-    and record.happened_at <= at
-    and at - record.recorded_at <= column.max_age
-    and at - record.happened_at <= column.max_age
+    and record.happened_at - at <= column.ahead
+    and at - record.recorded_at <= column.max_age - column.ahead
+    and at - record.happened_at <= column.max_age - column.ahead
     and every later in index + 1..log.size {
       log[later].id != record.id or log[later].recorded_at > at
     }
@@ -85,9 +85,8 @@ pub proof fn a_cell_uses_just_the_usable_facts(
 ) {
   require in_recorded_order(log)
 
-  claim (any used in standing(recorded_in(log, column.window(at)), column.window(at)) {
-    identical(used, fact)
-  }) == any index, record in log { is_usable(column, at, log, index) and states(record, fact) }
+  claim (any used in usable_facts(column, at, log) { identical(used, fact) })
+    == any index, record in log { is_usable(column, at, log, index) and states(record, fact) }
 
   if log.size > 0 {
     a_cell_uses_just_the_usable_facts(column, at, log[1..], fact)
@@ -113,12 +112,12 @@ pub proof fn later_records_change_nothing(
   after: History,
 ) {
   require every record in later { record.recorded_at > at }
-  require windows.covers_all_of(fetched, column.window(at))
+  require covers_cell(fetched, column, at)
   require is_fetched(before, log, fetched), is_fetched(after, log + later, fetched)
 
   claim identical(cell(column, at, before), cell(column, at, after))
 
-  window = column.window(at)
+  window = column.scope(at)?.recorded else return
   fetching_keeps_window(log, fetched, window)
   fetching_keeps_window(log + later, fetched, window)
 
@@ -137,14 +136,15 @@ pub proof fn other_examples_change_nothing(
   one: History,
   other: History,
 ) {
-  require windows.covers_all_of(one_fetch, column.window(at)), is_fetched(one, log, one_fetch)
-  require windows.covers_all_of(other_fetch, column.window(at)), is_fetched(other, log, other_fetch)
+  require covers_cell(one_fetch, column, at), is_fetched(one, log, one_fetch)
+  require covers_cell(other_fetch, column, at), is_fetched(other, log, other_fetch)
 
   claim identical(cell(column, at, one), cell(column, at, other))
 
   // Inside the cell's window, each fetch has just what the log has.
-  fetching_keeps_window(log, one_fetch, column.window(at))
-  fetching_keeps_window(log, other_fetch, column.window(at))
+  window = column.scope(at)?.recorded else return
+  fetching_keeps_window(log, one_fetch, window)
+  fetching_keeps_window(log, other_fetch, window)
 }
 
 pub spec data OutcomeRun { archive: Archive, example: Example, saved: OutcomeRow }

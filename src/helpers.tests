@@ -1,6 +1,6 @@
 // Short ways to write test data. Times are in hours since 1970.
 import ./backtests { Backtest }
-import ./columns { Column, MaxAge }
+import ./columns { Column, Length }
 import ./history { History, Record, Value }
 import ./windows { Window }
 
@@ -16,7 +16,7 @@ pub fn history_of(log: [Record]) -> History {
   History.of(log, log.first()?.recorded_at) else panic("the test's records are in order")
 }
 
-pub fn backlog(max_age: MaxAge) -> Column {
+pub fn backlog(max_age: Length) -> Column {
   Column {
     name: "backlog",
     service: :depots,

@@ -1,5 +1,6 @@
 // Works out which stretches of which logs a table and its outcomes need.
 import ./backtests { Backtest }
+import ./cells { covers_cell }
 import ./columns { Column, Service }
 import ./examples { Example, Subject }
 import ./windows { Window, are_apart, covers_all_of }
@@ -39,7 +40,7 @@ pub spec fn includes(needed: Plan, source: Source, window: Window) -> Bool {
 
 pub spec fn provides(needed: Plan, column: Column, key: Text, at: Moment) -> Bool {
   source = source_of(column, key) else return true
-  includes(needed, source, column.window(at))
+  needed.get(source) is some(planned) and covers_cell(planned, column, at)
 }
 
 pub spec fn provides_all(needed: Plan, rows: [Example], wanted: [Column]) -> Bool {
@@ -78,7 +79,7 @@ pub fn needed_windows(rows: [Example], wanted: [Column], backtest: Backtest? = n
       invariant every i in 0..index { provides(needed, wanted[i], example.keys[i], example.at) }
 
       if source_of(column, example.keys[index]) is some(source) {
-        add_window(edit needed, source, column.window(example.at))
+        add_window(edit needed, source, column.scope(example.at)?.recorded)
       }
     }
   }
@@ -89,7 +90,7 @@ pub fn needed_windows(rows: [Example], wanted: [Column], backtest: Backtest? = n
 }
 
 spec fn provides_as_much(after: Plan, before: Plan) -> Bool {
-  every source: Source, window: Window {
+  (every source, _ in before { after.has(source) }) and every source: Source, window: Window {
     if includes(before, source, window) { includes(after, source, window) }
   }
 }
@@ -107,10 +108,13 @@ fn add_outcome_windows(edit needed: Plan, backtest: Backtest, rows: [Example]) {
   }
 }
 
-fn add_window(edit needed: Plan, source: Source, window: Window) {
-  claim includes(needed, source, window) and provides_as_much(needed, old needed)
+// A log is planned even with no window, since its first record tells stale cells from missing ones.
+fn add_window(edit needed: Plan, source: Source, window: Window?) {
+  claim needed.has(source) and provides_as_much(needed, old needed)
+  claim if window is some(added) { includes(needed, source, added) }
 
-  needed.get_or_insert(source, []).push(window)
+  edit planned = needed.get_or_insert(source, [])
+  if window is some(added) { planned.push(added) }
 }
 
 fn merge_each(edit needed: Plan) {

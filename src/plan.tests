@@ -25,6 +25,13 @@ test "columns share a fetch only if they read the same log" {
   expect needed[Source { ..north, service: :deliveries }] == [hours(9, 10)]
 }
 
+test "looking ahead shortens a window, which never reaches past its row's moment" {
+  (ahead, planned) =
+    each<(Duration, List<Window>)>((2h, [hours(6, 10)]), (6h, [hours(10, 10)]), (7h, []))
+  expect needed_windows([example(10, ["north"])], [Column { ..backlog(6h), ahead }])[north]
+    == planned
+}
+
 expect needed_windows([example(10, [""])], [backlog(6h)]).is_empty()
 
 const north_delays = Source { service: :deliveries, series: "delay_minutes", key: "north" }
