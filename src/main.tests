@@ -848,3 +848,179 @@ test "a log that a column and a backtest both read takes no more calls than its 
 
   expect Peers.queries.size <= allowed_calls(recorded, needed, page_size)
 }
+
+const roster_columns = `
+  [{"name": "staff", "service": "depots", "series": "staff", "key": "depot",
+    "summary": "latest", "max_age": "7d", "ahead": "6h"}]
+  `
+
+fn log_shift(id: Str, happened: Str, recorded: Str, value: F64?) {
+  entry = Entry { id, happened_at: happened, recorded_at: recorded, value }
+  Peers.append(Logged { service: :depots, series: "staff", key: "north", entry })
+}
+
+fn with_roster(story: fn()) {
+  log_shift("a", january(4, "06:00:00"), january(1), 12.0)
+  log_shift("b", january(4, "14:00:00"), january(1), 8.0)
+  log_shift("c", january(4, "22:00:00"), january(1), 4.0)
+  with_backtest(() => {
+    write_file("columns.json", roster_columns)
+    story()
+  })
+}
+
+// Returns north's staff for an example at each of these moments, and the column's line of counts.
+fn staff_at(moments: [Text], definition: Str = roster_columns) -> (List<Text>, Text) {
+  write_file("columns.json", definition)
+  write_file("examples.csv", "at,depot\n" + moments.map(at => "{at},north\n").join(""))
+  ran = run_command(command)
+  expect ran.exit_code == 0
+  saved = read_file("table.csv") else panic("the table was saved")
+  (saved.lines()[1..].map(line => Text(line.split(',').list()[2])), ran.stdout.lines()[1])
+}
+
+// Runs `staff`, with this JSON as its `ahead`, beside `staff_now`, which has none.
+fn run_beside_staff_now(ahead: Str) -> CommandResult {
+  staff_now =
+    roster_columns.replace(`"name": "staff"`, `"name": "staff_now"`).replace(`, "ahead": "6h"`, "")
+  write_file(
+    "columns.json",
+    roster_columns.replace(`"6h"`, ahead).replace("]", ",") + staff_now.replace("[", ""),
+  )
+  write_parcels([
+    "p1,2027-01-04T01:00:00Z,north",
+    "p2,2027-01-04T07:59:59.999999Z,north",
+    "p3,2027-01-04T08:00:00Z,north",
+    "p4,2027-01-04T17:00:00Z,north",
+  ])
+  run_command(command)
+}
+
+test "a column that looks ahead gets the shift at its target, beside one that doesn't" {
+  with_roster(() => {
+    expect run_beside_staff_now(`"6h"`)
+      == CommandResult { stdout: "column,filled,stale,missing\nstaff,4,0,0\nstaff_now,3,0,1\n" }
+    expect read_file("table.csv") == """
+      parcel,at,depot,staff,staff_now
+      p1,2027-01-04T01:00:00Z,north,12,
+      p2,2027-01-04T07:59:59.999999Z,north,12,12
+      p3,2027-01-04T08:00:00Z,north,8,12
+      p4,2027-01-04T17:00:00Z,north,4,8
+
+      """
+  })
+}
+
+test "an ahead of zero or null gives the cells, counts and calls that no ahead does" {
+  ahead = each(`"0s"`, "null")
+  with_roster(() => {
+    expect run_beside_staff_now(ahead)
+      == CommandResult { stdout: "column,filled,stale,missing\nstaff,3,0,1\nstaff_now,3,0,1\n" }
+    expect read_file("table.csv") == """
+      parcel,at,depot,staff,staff_now
+      p1,2027-01-04T01:00:00Z,north,,
+      p2,2027-01-04T07:59:59.999999Z,north,12,12
+      p3,2027-01-04T08:00:00Z,north,12,12
+      p4,2027-01-04T17:00:00Z,north,8,8
+
+      """
+
+    queries = Peers.queries
+    write_file("columns.json", roster_columns.replace(`, "ahead": "6h"`, ""))
+    expect run_command(command).exit_code == 0
+    expect Peers.queries == queries + queries
+  })
+}
+
+test "an ahead that isn't a length of time, or is negative, is refused by name before any call" {
+  ahead = each(`"-1h"`, `"soon"`, "6")
+  with_roster(() => {
+    write_file("columns.json", roster_columns.replace(`"6h"`, ahead))
+    expect_refusal(command, "ahead")
+  })
+}
+
+test "every summary takes in the facts up to the target" {
+  (summary, at_nine, at_five) =
+    each(("average", "10", "8"), ("minimum", "8", "4"), ("maximum", "12", "12"))
+  with_roster(() => {
+    moments = [january(4, "09:00:00"), january(4, "17:00:00")]
+    expect staff_at(moments, roster_columns.replace("latest", summary)).0 == [at_nine, at_five]
+  })
+}
+
+test "a shift that's yet to start can be corrected or withdrawn" {
+  with_roster(() => {
+    log_shift("b", january(4, "14:00:00"), january(2), 9.0)
+    log_shift("c", january(4, "22:00:00"), january(2), none)
+    expect staff_at([january(4, "09:00:00"), january(4, "17:00:00")]).0 == ["9", "9"]
+  })
+}
+
+test "a correction can move a shift past the target" {
+  with_roster(() => {
+    log_shift("b", january(4, "16:00:00"), january(2), 8.0)
+    expect staff_at([january(4, "09:00:00"), january(4, "17:00:00")]).0 == ["12", "4"]
+  })
+}
+
+test "a roster that changes before the target only changes the rows that already knew" {
+  (id, value, changed) = each<(Str, F64?, Str)>(("b", 5.0, "5"), ("b", none, "12"), ("d", 7.0, "7"))
+  with_roster(() => {
+    log_shift(id, january(4, "14:00:00"), january(4, "11:00:00"), value)
+    before = january(4, "10:59:59.999999")
+    expect staff_at([before]).0 == ["8"]
+    expect staff_at([before, january(4, "11:00:00")]).0 == ["8", changed]
+  })
+}
+
+test "a roster ages from its record to the target" {
+  with_roster(() => {
+    write_parcels([
+      "p1,2027-01-07T18:00:00Z,north",
+      "p2,2027-01-07T18:00:00.000001Z,north",
+      "p3,2027-01-03T12:00:00Z,north",
+      "p4,2027-01-04T09:00:00Z,",
+    ])
+    expect run_command(command)
+      == CommandResult { stdout: "column,filled,stale,missing\nstaff,1,1,2\n" }
+    expect read_file("table.csv") == """
+      parcel,at,depot,staff
+      p1,2027-01-07T18:00:00Z,north,4
+      p2,2027-01-07T18:00:00.000001Z,north,
+      p3,2027-01-03T12:00:00Z,north,
+      p4,2027-01-04T09:00:00Z,,
+
+      """
+  })
+}
+
+test "an ahead beyond max_age needs only the first record, which counts once it has arrived" {
+  definition = roster_columns.replace("7d", "1h")
+  with_roster(() => {
+    expect staff_at(["2026-12-31T23:00:00Z"], definition) == ([""], "staff,0,0,1")
+    expect staff_at([january(1), january(4, "09:00:00")], definition) == (["", ""], "staff,0,2,0")
+    expect Peers.queries.map(query => query["limit"]) == ["1", "1"]
+
+    set_peer("depots", :status(404))
+    expect run_command(command).exit_code == 3
+  })
+}
+
+test "a target after the split changes neither an example's set nor its outcome" {
+  log_delay("p1", january(7, "12:00:00"), january(7, "12:00:00"), 20.0)
+  ahead = each(`, "ahead": "6h"`, "")
+  with_roster(() => {
+    write_file("columns.json", roster_columns.replace(`, "ahead": "6h"`, ahead))
+    write_file("plan.json", sample_plan.replace("01-10", "01-06").replace("01-20", "01-08"))
+    expect backtest_of(["p1,2027-01-05T23:00:00Z,north"]).0 == ["train,pending,"]
+    expect read_file("table.csv") == "parcel,at,depot,staff\np1,2027-01-05T23:00:00Z,north,4\n"
+  })
+}
+
+test "a backtest's plan can't have an ahead" {
+  with_roster(() => {
+    write_file("plan.json", sample_plan.replace(`"7d"`, `"7d", "ahead": "6h"`))
+    expect_refusal(backtest_command, "plan: line 2: the name at column 37 isn't allowed here")
+  })
+}
