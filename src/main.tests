@@ -354,14 +354,22 @@ fn compare_with_model(events: [Event], questions: [Question], wanted: [Definitio
   })
 }
 
-// Each summary has one of the ages, and reads each series of each service by each heading.
-fn every_column(ages: [Hour; 4]) -> List<Definition> {
+// Each summary has one of the ages and aheads, and reads each series of each service by each
+// heading.
+fn every_column(ages: [Hour; 4], aheads: [Hour?; 4]) -> List<Definition> {
   var wanted = List<Definition>()
   for index, summary in ["latest", "average", "minimum", "maximum"] {
     for is_delivery in [false, true] {
       for series in Series.all {
         for heading in Heading.all {
-          wanted.push(Definition { is_delivery, series, heading, summary, max_age: ages[index] })
+          wanted.push(Definition {
+            is_delivery,
+            series,
+            heading,
+            summary,
+            max_age: ages[index],
+            ahead: aheads[index],
+          })
         }
       }
     }
@@ -374,14 +382,16 @@ test "together or alone, examples get the rows that a plain model gives" (
   events: List<Event>,
   questions: List<Question>,
   ages: [Hour; 4],
+  aheads: [Hour?; 4],
 ) {
-  compare_with_model(events, questions, every_column(ages))
+  compare_with_model(events, questions, every_column(ages, [none; 4]) + every_column(ages, aheads))
 }
 
 test "the model agrees on a single crowded log, where ties and corrections are common" (
   events: List<Event>,
   moments: List<Time>,
   ages: [Hour; 4],
+  aheads: [Hour?; 4],
 ) {
   crowded = events.map(event => Event {
     ..event,
@@ -393,7 +403,7 @@ test "the model agrees on a single crowded log, where ties and corrections are c
   })
 
   questions = moments.map(at => Question { depot: :north, destination: :unnamed, at })
-  compare_with_model(crowded, questions, every_column(ages))
+  compare_with_model(crowded, questions, every_column(ages, [none; 4]) + every_column(ages, aheads))
 }
 
 test "the model agrees on a record within a microsecond of either end of a window" {
@@ -430,6 +440,29 @@ test "the model agrees on a record within a microsecond of either end of a windo
       summary: "latest",
       max_age: 3,
     }),
+  )
+}
+
+test "the model agrees on a record within a microsecond of max_age, a row's moment or its target" {
+  // For a row at about hour 5, those are at about hours 2, 5 and 7.
+  happened = Time { hour: each(2, 7), nudge: each(Nudge.all), zone: :east }
+  recorded = Time { hour: each(2, 5), nudge: each(Nudge.all), zone: :west }
+  fact = Event {
+    is_delivery: false,
+    series: :load,
+    depot: :north,
+    id: :a,
+    happened,
+    recorded,
+    amount: 1,
+  }
+
+  compare_with_model(
+    [fact],
+    Nudge.all.reversed()
+      .map(nudge => Question { depot: :north, destination: :south, at: Time { hour: 5, nudge } }),
+    // The second column has a window of one moment, and the third has none.
+    [5, 2, 1].map(max_age => Definition { ..north_load, max_age: Hour(max_age), ahead: 2 }),
   )
 }
 
@@ -736,9 +769,10 @@ test "a backtest gives the outcomes that the model does, and the table that it g
   events: List<Event>,
   questions: List<Question>,
   ages: [Hour; 4],
+  aheads: [Hour?; 4],
   asked: Trial,
 ) {
-  compare_backtest(events, questions, every_column(ages), asked)
+  compare_backtest(events, questions, every_column(ages, aheads), asked)
 }
 
 const north_load = Definition {

@@ -73,6 +73,7 @@ pub data Definition {
   heading: Heading,
   summary: Text,
   max_age: Hour,
+  ahead: Hour? = none,
 }
 
 pub type Answer = filled(F64) | stale | missing
@@ -82,6 +83,7 @@ pub fn answer(log: [Event], question: Question, column: Definition) -> Answer {
   depot = question.under(column.heading)
   if depot is :unnamed { return :missing }
   now = question.at.rounded_down()
+  target = now + (column.ahead else 0) * 3_600_000_000
   known = log.filter(
     event => event.is_delivery == column.is_delivery
       and event.series == column.series
@@ -96,11 +98,13 @@ pub fn answer(log: [Event], question: Question, column: Definition) -> Answer {
   }
 
   amounts = beliefs
-    .filter(event => event.happened.rounded_down() <= now and not is_too_old(event, now, column))
+    .filter(
+      event => event.happened.rounded_down() <= target and not is_too_old(event, target, column)
+    )
     .sorted_by(event => event.happened.rounded_down())
     .filter_map(event => event.amount)
   latest = amounts.last() else {
-    return if known.any(event => is_too_old(event, now, column)) { :stale } else { :missing }
+    return if known.any(event => is_too_old(event, target, column)) { :stale } else { :missing }
   }
 
   :filled(match column.summary {
@@ -112,8 +116,8 @@ pub fn answer(log: [Event], question: Question, column: Definition) -> Answer {
   })
 }
 
-fn is_too_old(event: Event, now: Int, column: Definition) -> Bool {
-  now - min(event.happened.rounded_down(), event.recorded.rounded_up())
+fn is_too_old(event: Event, target: Int, column: Definition) -> Bool {
+  target - min(event.happened.rounded_down(), event.recorded.rounded_up())
     > column.max_age * 3_600_000_000
 }
 
@@ -169,6 +173,7 @@ pub fn columns_text(columns: [Definition]) -> Text {
       .put("key", columns[index].heading.name)
       .put("summary", columns[index].summary)
       .put("max_age", "{columns[index].max_age}h")
+      .put("ahead", columns[index].ahead.map(hours => "{hours}h"))
       .finish(),
   )
   "[{objects.join(",")}]"
