@@ -6,7 +6,7 @@ import ./cells { cell, covers_cell, right_cell, usable_facts }
 import ./columns { Column }
 import ./examples { Example, Subject }
 import ./history {
-  Fact, History, Record, fetching_keeps_window, in_recorded_order, is_fetched, recorded_in,
+  Fact, History, Record, Scope, fetching_keeps_window, in_recorded_order, is_fetched, recorded_in,
   standing,
 }
 import ./outcome_rows { OutcomeRow, is_right_outcome_row }
@@ -60,6 +60,37 @@ proof fn window_is_in_the_past(log: [Record], window: Window) {
   claim identical(recorded_in(known_at(window.end, log), window), recorded_in(log, window))
 
   if log.size > 0 { window_is_in_the_past(log[..log.size - 1], window) }
+}
+
+// Two runs give an example the same cell for a column that they share, whatever their other columns
+// are, and however far those look ahead.
+pub proof fn other_columns_change_nothing(
+  one: Run,
+  other: Run,
+  one_wanted: [Column],
+  other_wanted: [Column],
+  i: Int,
+  j: Int,
+  k: Int,
+) {
+  require is_right_table(one.saved, one.given, one_wanted, one.archive)
+  require is_right_table(other.saved, other.given, other_wanted, other.archive)
+  require identical(one.archive.logs, other.archive.logs)
+  require 0 <= i < one.given.size, i < other.given.size, one.given[i].at == other.given[i].at
+  require 0 <= j < one_wanted.size, 0 <= k < other_wanted.size, one_wanted[j] == other_wanted[k]
+  require one.given[i].keys[j] == other.given[i].keys[k]
+
+  claim identical(one.saved[i].cells[j], other.saved[i].cells[k])
+}
+
+// A column that doesn't look ahead fetches and uses just the `max_age` up to its row's moment.
+pub proof fn no_ahead_looks_only_back(column: Column, at: Moment) {
+  require column.ahead == 0s
+
+  claim column.scope(at) == Scope {
+    recorded: Window { start: at - column.max_age, end: at },
+    happened: Window { start: at - column.max_age, end: at },
+  }
 }
 
 // Whether a row at this moment may use the record at `index`: it had arrived by then and nothing
