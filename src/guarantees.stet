@@ -175,7 +175,7 @@ pub proof fn other_examples_change_nothing(
   // Inside the cell's window, each fetch has just what the log has.
   window = column.scope(at)?.recorded else return
   fetching_keeps_window(log, one_fetch, window)
-  fetching_keeps_window(log, other_fetch, window)
+  fetching_keeps_window(log, other_fetch, window)  // So the two agree there.
 }
 
 pub spec data OutcomeRun { archive: Archive, example: Example, saved: OutcomeRow }
