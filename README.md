@@ -30,7 +30,8 @@ It exits with 1 if it can't write its output, 2 for bad input or settings, and 3
 start of that day in UTC. Every field is copied to the table. An example dated in the future gets a
 row like any other, but **that row may change in a later run**, as more facts arrive.
 
-**Columns** are a JSON list, as in demo/columns.json. Each has all of these:
+**Columns** are a JSON list, as in demo/columns.json. Each has all of these, though `ahead` is
+optional:
 
 | Field | Meaning |
 |-|-|
@@ -39,9 +40,38 @@ row like any other, but **that row may change in a later run**, as more facts ar
 | `series` | which of that service's series to read |
 | `key` | the heading under which each example says what to look up |
 | `summary` | `latest`, `average`, `minimum` or `maximum` |
-| `max_age` | how old a fact may be at the row's moment and still be used, such as `90m` or `7d` |
+| `max_age` | how old a fact may be at the target and still be used, such as `90m` or `7d` |
+| `ahead` | how long after the row's moment the target is, written like `max_age`. It's zero if left out or null |
 
-A fact's age counts from when it happened, or from when it was recorded if that was earlier.
+A column's *target* is its row's moment plus `ahead`, and it uses facts that happen up to and
+including then. A fact's age counts from when it happened, or from when it was recorded if that was
+earlier.
+
+## Looking ahead
+
+Depots record their rosters days in advance, and a parcel reaches its depot some six hours after the
+prediction. So demo/roster.json has this column, beside a `staff_now` that has no `ahead`:
+
+    {"name": "staff", "service": "depots", "series": "staff",
+     "key": "depot", "summary": "latest", "max_age": "7d", "ahead": "6h"}
+
+    python3 demo/services.py tmp/main demo/examples.csv demo/roster.json --out tmp/staff.csv
+
+North's roster was recorded on January 1. On the 4th, it has 12 staff from 06:00, 8 from 14:00 and 4
+from 22:00.
+
+    parcel,at,depot,staff,staff_now
+    p4,2027-01-04T09:00:00Z,north,8,12
+    p5,2027-01-04T12:00:00Z,north,5,12
+    p6,2027-01-06T09:00:00Z,north,4,4
+    p7,2027-01-04T09:00:00Z,south,,
+
+**A cell still only uses what had been recorded by its row's own moment.** The 14:00 shift was cut to
+5 at 11:00. p5 knew that, but p4 didn't, so it has 8 even though its target is 15:00.
+
+A roster ages from when it was recorded, so `max_age` has to cover the notice that it's given with,
+and the shift itself. **A column whose `ahead` is longer than its `max_age` is always empty,** since
+everything that's known is too old by its target.
 
 ## A backtest
 
@@ -135,10 +165,15 @@ that:
   src/main.stet). It holds with or without a backtest, so an outcome's records change no cell.
 - A log's fetch keeps just the records in its ranges, each once and in order, wherever pages end.
 - Two runs give an example the same row, whatever other examples they have, and whatever was
-  recorded after its moment (src/guarantees.stet).
-- A cell's value comes from just the facts that stood at its moment, as last corrected, and were no
-  older than `max_age`. It's empty exactly when there are none, and is then stale exactly when a
-  record that's too old had arrived.
+  recorded after its moment, even before a column's target (src/guarantees.stet).
+- Two runs give an example the same cell for a column, whatever their other columns are, and however
+  far those look ahead.
+- A cell's value comes from just the facts that stood at its row's moment, as last corrected, and
+  that by its target have happened and are no older than `max_age`. It's empty exactly when there
+  are none, and is then stale exactly when a record that's too old at its target had arrived by its
+  row's moment.
+- With an `ahead` of zero, a cell's range and its facts run from `max_age` before its row's moment
+  through that moment. That such a run makes the same calls as one with no `ahead` is only tested.
 - `minimum` and `maximum` are the least and greatest of those values. `latest` is the last fact to
   happen, and a tie goes to the later record. `average` is their floating-point sum over their
   number, with no bound proved on its rounding.
@@ -183,14 +218,16 @@ backdate `recorded_at`, and to have kept to its order in the pages that are skip
 - That a kill, a power cut or a failing disk leaves each file whole or untouched.
 
 The whole command, with and without a backtest, is compared with a plain model, on several series,
-key headings and time zones, and on records a microsecond or a nanosecond from either end of a
-window. It's also run across a leap second, under simulated faults, and on real sockets.
+key headings, time zones and values of `ahead`, and on records a microsecond or a nanosecond from
+either end of a window or from a target. It's also run across a leap second, under simulated faults,
+and on real sockets.
 
 ## Size
 Everything is held in memory. 100,000 examples over 260,000 records took about a second. Ten times
 as many of each took 48 s and 680 MB. A backtest of 100,000 examples on 262,800 records took 264
 calls and 1.5 s, and ten such logs took 13 s and 1.4 GB. An outcome's range runs to its cutoff, so
-one early example has its log read all the way to `split`.
+one early example has its log read all the way to `split`. A million examples with eight columns on
+200 year-long rosters took about 10 s and 810 MB.
 
 With a `max_age` of 90m, 20,000 examples on 20 hourly logs take 200 calls, or about a second at
 20 ms a call. Ranges that are more than a page apart still take a call each, one after another, and

@@ -37,3 +37,13 @@ set,known,pending,withdrawn,early,missing
 train,1,1,1,0,0
 test,1,0,0,0,0
 END
+
+python3 "$demo/services.py" "$PROGRAM" "$demo/examples.csv" "$demo/roster.json" --out staff.csv > /dev/null
+
+diff - staff.csv <<END
+parcel,at,depot,staff,staff_now
+p4,2027-01-04T09:00:00Z,north,8,12
+p5,2027-01-04T12:00:00Z,north,5,12
+p6,2027-01-06T09:00:00Z,north,4,4
+p7,2027-01-04T09:00:00Z,south,,
+END
