@@ -156,49 +156,55 @@ record that can't be read fails the run even if it lies between ranges,** where 
 ## What's proved and what's tested
 
 ### Proved
-The proofs about the saved rows assume that the services keep to that API, as src/api.stet states
-it: all of a run's pages agree with one set of ordered logs, and none skips or repeats a record. A
-log that grows while it's being fetched, before its latest range has ended, may not meet this. Given
-that:
-- Each saved cell is what the whole log of its column's service and series, and its example's key,
-  gives at its row's moment. That covers planning, paging and building the rows (`run` in
-  src/main.stet). It holds with or without a backtest, so an outcome's records change no cell.
-- A log's fetch keeps just the records in its ranges, each once and in order, wherever pages end.
-- Two runs give an example the same row, whatever other examples they have, and whatever was
-  recorded after its moment, even before a column's target (src/guarantees.stet).
-- Two runs give an example the same cell for a column, whatever their other columns are, and however
-  far those look ahead.
-- A cell's value comes from just the facts that stood at its row's moment, as last corrected, and
-  that by its target have happened and are no older than `max_age`. It's empty exactly when there
-  are none, and is then stale exactly when a record that's too old at its target had arrived by its
-  row's moment.
-- With an `ahead` of zero, a cell's range and its facts run from `max_age` before its row's moment
-  through that moment. That such a run makes the same calls as one with no `ahead` is only tested.
-- `minimum` and `maximum` are the least and greatest of those values. `latest` is the last fact to
-  happen, and a tie goes to the later record. `average` is their floating-point sum over their
-  number, with no bound proved on its rounding.
-- Each saved outcome row has the set, state and value that the rules above give from its whole log.
-- Two runs of a backtest give an example the same outcome row, whatever columns and other examples
-  they have, and whatever was recorded after its cutoff.
-- A known outcome is the value of a record with its id, which had both happened and arrived by its
-  cutoff, but not by the example's own moment.
+The proofs start from the columns, plan, examples and records as the program has read them. Most of
+that reading is only tested, as listed below. So is that a run succeeds at all.
 
-Each of these is proved of the step that does it, whatever the services send:
+The first two lists assume that the services keep to the API above, as src/api.stet states it: each
+log is in order, and no page skips or repeats a record. If a row's moment or a cutoff is in the
+future, a log that grows during the run may not meet this.
+
+**The table**
+- Each saved cell is what reading its whole log would give, though only parts of the log are fetched.
+  No record that it needs is skipped or used twice, wherever pages end.
+- Nothing that's recorded after a row's moment changes the row, whatever a column's `ahead`.
+- A row is the same whatever other examples there are, and with or without a backtest. A cell is the
+  same whatever other columns there are, and however far those look ahead.
+- A cell uses just the facts that had arrived by its row's moment, as last corrected by then, and
+  not if withdrawn. At its target, they must have happened and be no older than `max_age`.
+- A cell is empty exactly when there are no such facts. It's then stale if a record that's too old at
+  its target had arrived by its row's moment, and otherwise missing.
+- `minimum` and `maximum` are the least and greatest of those facts' values. `latest` is the last of
+  them to happen, and a tie goes to the later record. `average` is their floating-point sum over
+  their number, with no bound proved on its rounding.
+- With an `ahead` of zero, a cell looks only at the `max_age` up to its row's moment. That such a run
+  makes the same calls as one with no `ahead` is only tested.
+
+**The outcomes**
+- Each saved outcome row has the set, state and value that the rules under "A backtest" give.
+- An outcome row is the same whatever columns and other examples there are, and whatever is recorded
+  after its cutoff.
+- A known outcome is the value of a record with the example's id, which had both happened and arrived
+  by the cutoff. At the example's own moment, that record had yet to happen or yet to arrive.
+  **The value may still have been on record by then,** if it was recorded ahead of time, or in an
+  earlier record from before `look_back`.
+
+**Whatever the services send**
+
+Each of these is proved of the step that does it:
 - There are as many examples as the file has rows, and each one's moment, keys and id come from its
   fields under the right headings.
 - Every example yields exactly one row, in order, with its own fields. The CSV has just the headings
   and those rows, and a cell's text is empty exactly when it has no value. The same goes for the
   outcome rows, whose value is empty exactly when it isn't known.
-- The planned ranges cover all that each cell and outcome needs, and those of one log don't overlap.
+- The ranges of time that are planned for a log cover all that its cells and outcomes need, and don't
+  overlap.
 - Apart from the call for a log's first record, each search starts and ends in a planned range. Its
   next page is only asked for if the last one ended in such a range.
-- Neither file is saved until the fetching has succeeded, and a log's fetch doesn't succeed if one
-  of its pages was refused or couldn't be had.
-- The outcomes are only saved once the table has been, and no counts are printed unless both were.
+- Neither file is saved until the fetching has succeeded. A log's fetch fails if one of its calls
+  fails for good, or a page can't be read. Which replies count as failures is only tested.
+- The outcomes are only saved once the table has been, and no counts are printed until all is saved.
 - The counts are taken from the rows that were saved, and count each of a column's cells once, and
   each outcome row once.
-
-No proof says that a run succeeds. The tests show that.
 
 ### Checked on every run
 Each page has a `next`, and only the last is empty. A service's records are in order and in the
