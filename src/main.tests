@@ -1,9 +1,12 @@
 // These tests run the real main against two fake services, on a simulated disk and network.
 import json
+import sim
+import tasks
 import time
+import unix
 import server/scenarios {
-  CommandResult, Peers, check_all_or_nothing, checkpoint, peer_address, read_file, run_command,
-  set_peer, write_file,
+  CommandResult, Peers, check_all_or_nothing, check_concurrent, checkpoint, main_host, peer_address,
+  read_file, remove_file, run_command, set_disk_fault, set_peer, start_command, wait, write_file,
 }
 import ./fake_services { Entry, FakeServices, Logged, entry_of }
 import ./helpers { hour, record }
@@ -744,6 +747,61 @@ test "whatever fails in a backtest, each file is whole or untouched, and the tab
     if not (has_table and read_file("outcomes.csv") == outcomes) {
       expect ran.exit_code != 0 and ran.stdout == ""
       expect has_earlier_files() or (has_table and read_file("outcomes.csv") == "earlier outcomes")
+    }
+  })
+}
+
+// Each of these backtests has one example, whose parcel has the backtest's name.
+const rivals: List<Text> = ["a", "b", "c"]
+
+fn rival_command(name: Str) -> Text { backtest_command.replace("examples.csv", "{name}.csv") }
+
+// Runs the story for each choice of the outputs that are there already.
+fn with_rivals(story: fn()) {
+  absent = each<List<Str>>([], ["table.csv"], ["outcomes.csv"], ["table.csv", "outcomes.csv"])
+  with_backtest(() => {
+    for name in rivals {
+      write_file("{name}.csv", "parcel,at,depot\n{name},2027-01-04,north\n")
+    }
+
+    for path in absent { remove_file(path) }
+    story()
+  })
+}
+
+fn has_files_of(name: Str) -> Bool {
+  read_file("table.csv") == "parcel,at,depot,delay_7d\n{name},2027-01-04,north,\n"
+    and read_file("outcomes.csv")
+      == "parcel,at,depot,delay_set,delay_state,delay\n{name},2027-01-04,north,train,pending,\n"
+}
+
+test "wherever one backtest overtakes another, it's as if they had run one after the other" {
+  with_rivals(() => check_concurrent(rival_command("a"), rival_command("b")))
+}
+
+test "however three backtests interleave, they all succeed, and both files come from one" {
+  with_rivals(() => {
+    ran = simulate(only: [], () => tasks.map(rivals, name => run_command(rival_command(name))))
+    expect ran.all(each => each.exit_code == 0) and rivals.any(name => has_files_of(name))
+  })
+}
+
+test "whenever a backtest is told to stop, it does so at once or saves both files" {
+  kind = each<unix.SignalKind>(:int, :term, :hup, :quit)
+  delay = 500ms + 1s * each(0..7)
+  with_rivals(() => {
+    // The calls take 2 s in all, and then the saves take 4 s.
+    set_peer("deliveries", :slow(1s), optional: true)
+    set_disk_fault(:slow(1s), optional: true)
+    before = (read_file("table.csv"), read_file("outcomes.csv"))
+    running = start_command(rival_command("a"))
+    wait(delay)
+    running.signal(kind)
+    if delay < 2s {
+      expect running.wait_for_exit(100ms) is some(code) and code != 0
+      expect (read_file("table.csv"), read_file("outcomes.csv")) == before
+    } else {
+      expect running.wait_for_exit(1m) is not none and has_files_of("a")
     }
   })
 }
