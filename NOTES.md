@@ -1,11 +1,7 @@
 # Notes
 
 ## Open questions
-- Is a column with `ahead` meant to see what's recorded between its row's moment and its target? The
-  ticket has its cell worked out for the target "just as it's worked out for the row's moment", which
-  would let that in. SPEC.md and rule 1 forbid it, so it doesn't.
-- Should an `ahead` that's longer than `max_age` be refused? Such a column can never have a value,
-  since all that's known is too old by its target. The ticket gives no limit, so it's accepted.
+None.
 
 ## Rules that always hold
 1. No cell uses a fact or a correction that was recorded after its row's moment, whatever its
@@ -27,6 +23,8 @@
     requested.
 12. A run in which every `ahead` is zero has the cells, counts and calls of one with no `ahead`.
 13. A column's `ahead` changes no other column, and no example's set or outcome.
+14. When the last save succeeds, a backtest's table and outcomes come from one run, whatever other
+    backtest shares both outputs, and despite Ctrl-C or SIGTERM.
 
 ## Other rules
 - However a log's merged ranges are divided into groups of neighbors, it takes no more calls than
@@ -61,6 +59,10 @@
   skipped.
 - A column's name can't repeat another heading, and nor can the three that a backtest adds. An output
   can't be an input or the other output, under any spelling or through a link.
+- A backtest that gets SIGINT, SIGTERM, SIGHUP or SIGQUIT while it's saving carries on as if it
+  hadn't, so it prints its counts and exits with 0.
+- A backtest holds an flock on the earlier outcomes file while it saves, and waits for as long as
+  anyone else has one. A run with no backtest takes no turn, and replaces just the table.
 - Up to 8 calls run at once. Each gets 30 s, and up to 5 tries if it's lost, is cut short or gets a
   408, 425, 429 or 5xx. Retry-After is obeyed for up to 160 s a call, and beyond that the run fails.
   A 404 is a failure, and not an empty log. A page of over 16 MiB is refused as incomplete.

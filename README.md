@@ -125,6 +125,11 @@ Nothing is saved until all the fetching has succeeded, and the table is saved fi
 then can't be saved, it says so and exits with 1, and **any earlier outcomes stay beside the new
 table.**
 
+Backtests with the same `--out` and `--outcomes` take turns to save, so once they've ended, both
+files come from the one that saved last. Ctrl-C or SIGTERM stops a backtest at once until it starts
+saving. From then on it's ignored until both files are saved. **A power cut or SIGKILL may still
+leave the new table beside earlier outcomes,** and on a disk that has no locks, so may another run.
+
 ## What a service has to provide
 
     GET /records?series=backlog&key=north&recorded_after=…&recorded_through=…&limit=1000&cursor=…
@@ -222,6 +227,8 @@ backdate `recorded_at`, and to have kept to its order in the pages that are skip
 - How a number, a set and a state are written, which of a line's counts is which, the messages and
   the exit codes. Which file each output is saved to.
 - That a kill, a power cut or a failing disk leaves each file whole or untouched.
+- That a table and its outcomes come from one run. Backtests are interleaved in simulation, and
+  signaled throughout a run, and test/same_outputs.py does both on a real disk.
 
 The whole command, with and without a backtest, is compared with a plain model, on several series,
 key headings, time zones and values of `ahead`, and on records a microsecond or a nanosecond from

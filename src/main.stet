@@ -1,7 +1,6 @@
 // known-then EXAMPLES COLUMNS --out TABLE [--backtest PLAN --outcomes OUTCOMES]
 import cli
 import error
-import file_details
 import io
 import settings
 import tasks
@@ -12,6 +11,7 @@ import ./columns { Column }
 import ./examples { Example, Sheet }
 import ./history { History, is_fetched }
 import ./outcome_rows { OutcomeRow, are_right_outcomes }
+import ./outputs { save_backtest, save_table, would_overwrite }
 import ./plan { Plan, Source }
 import ./rows { Histories, Row, are_fetched, is_right_table }
 import ./service { pages_came_from }
@@ -146,41 +146,23 @@ fn read_input(file: cli.File, options: Options) -> Text {
   io.read_text(file.path())
 }
 
-fn check_outputs_differ(options: Options) {
-  outcomes = options.outcomes else return
-  if would_overwrite(outcomes.path(), options.out.path()) {
-    fail error.other("--outcomes would overwrite the table")
-  }
-}
-
-// Neither file has to exist yet, and a save follows a link even if it leads to nothing.
-fn would_overwrite(output: Path, other: Path) -> Bool {
-  {
-    if io.is_same_file(output, other) { return true }
-    saved = file_details.resolve_link(output)
-    kept = file_details.resolve_link(other)
-    io.is_within(saved, kept) and io.is_within(kept, saved)
-  } catch io.Error { reason: :not_folder | :invalid | :denied, .. } {
-    false  // A path that leads nowhere is reported when it's read or saved.
-  }
-}
-
 // The claims on `run` cover the whole program, since there's no other way to save or to fetch.
 claim never uses files except [files.read, run]
 claim never uses network except [service.Client.search, service.Client.first_page]
 
 fn run(options: Options) {
   // Nothing is written until every log has been fetched.
-  claim before io.save(_, _, _) { Services.fetch_all returned _ }
-  claim never uses files except [files.read, io.save, io.write_stdout]
+  claim before save_table(_, _) { Services.fetch_all returned _ }
+  claim before save_backtest(_, _, _, _) { Services.fetch_all returned _ }
+  claim never uses files except [files.read, save_table, save_backtest, io.write_stdout]
 
-  // What's saved first is the right table for the examples and columns that were read, if the
+  // What's saved as the table is the right one for the examples and columns that were read, if the
   // services' pages kept to their API. No backtest comes into it.
-  claim before io.save(_, contents, _) {
-    io.save called or any columns.parse returned wanted {
+  claim before save_table(_, contents) {
+    any columns.parse returned wanted {
       any examples.parse(_, keyed_for, _) returned sheet {
         any rows.table_csv(headings, named, built) returned text {
-          contents == text.bytes
+          contents == text
             and headings == sheet.headings
             and named == wanted
             and keyed_for == wanted
@@ -192,22 +174,20 @@ fn run(options: Options) {
     }
   }
 
-  // Once that's saved, all that can follow is the right outcomes for the plan that was read.
-  claim before io.save(_, contents, _) {
-    if io.save called {
-      io.save returned _ and any backtests.parse returned asked {
-        any examples.parse(_, _, keyed_for) returned sheet {
-          any outcome_rows.outcomes_csv(headings, named, found) returned text {
-            contents == text.bytes
-              and headings == sheet.headings
-              and named == asked
-              and keyed_for == asked
-              and every archive: Archive {
-                if pages_came_from(archive) {
-                  are_right_outcomes(found, sheet.examples, asked, archive)
-                }
+  // What's saved beside it is the right outcomes for the plan that was read.
+  claim before save_backtest(_, _, _, contents) {
+    any backtests.parse returned asked {
+      any examples.parse(_, _, keyed_for) returned sheet {
+        any outcome_rows.outcomes_csv(headings, named, found) returned text {
+          contents == text
+            and headings == sheet.headings
+            and named == asked
+            and keyed_for == asked
+            and every archive: Archive {
+              if pages_came_from(archive) {
+                are_right_outcomes(found, sheet.examples, asked, archive)
               }
-          }
+            }
         }
       }
     }
@@ -233,13 +213,16 @@ fn run(options: Options) {
   }
 
   claim before io.write_stdout(_) {
-    io.save never failed and io.save.calls.size == if options.backtest is none { 1 } else { 2 }
+    if options.backtest is none { save_table returned _ } else { save_backtest returned _ }
   }
 
-  claim if succeeds { io.save returned _ and io.write_stdout returned _ }
+  claim if succeeds { io.write_stdout returned _ }
 
   services = connect() catch e { fail Failure.bad_input("{e}") }
-  check_outputs_differ(options) catch e { fail Failure.bad_input("{e}") }
+  if options.outcomes is some(file) {
+    outputs.check_differ(options.out.path(), file.path()) catch e { fail Failure.bad_input("{e}") }
+  }
+
   wanted = columns.parse(read_input(options.columns, options)) catch e {
     fail Failure.bad_input("the columns file: {e}")
   }
@@ -254,22 +237,19 @@ fn run(options: Options) {
 
   (built, found) = services.rows_for(sheet.examples, wanted, backtest)
 
-  io.save(options.out.path(), rows.table_csv(sheet.headings, wanted, built)) catch e {
-    fail Failure.not_written("can't save the table: {e}")
-  }
-
+  table_text = rows.table_csv(sheet.headings, wanted, built)
   var counts = rows.counts_csv(wanted, built)
-  if backtest is some(asked) {
-    file = options.outcomes else panic("--backtest and --outcomes go together")
-    {
-      // On a disk that ignores case, two new names are only found to be one once the file exists.
-      check_outputs_differ(options)
-      io.save(file.path(), outcome_rows.outcomes_csv(sheet.headings, asked, found))
-    } catch e {
-      fail Failure.not_written("the table was saved, but the outcomes couldn't be: {e}")
+  {
+    if backtest is some(asked) {
+      file = options.outcomes else panic("--backtest and --outcomes go together")
+      outcomes_text = outcome_rows.outcomes_csv(sheet.headings, asked, found)
+      counts.add("\n" + outcome_rows.counts_csv(found))
+      save_backtest(options.out.path(), table_text, file.path(), outcomes_text)
+    } else {
+      save_table(options.out.path(), table_text)
     }
-
-    counts.add("\n" + outcome_rows.counts_csv(found))
+  } catch e {
+    fail Failure.not_written("{e}")
   }
 
   io.write_stdout(counts) catch e {

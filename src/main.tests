@@ -786,6 +786,22 @@ test "however three backtests interleave, they all succeed, and both files come 
   })
 }
 
+test "a backtest is still saved on a disk that has no locks" {
+  with_rivals(() => {
+    main_host().edit_disk(disk => { disk.has_flock = false })
+    expect run_command(rival_command("a")).exit_code == 0 and has_files_of("a")
+  })
+}
+
+test "outcomes that may not be written, and so can't be locked, are reported as a failed save" {
+  with_backtest(() => {
+    main_host().edit_disk(disk => disk.denied.push("outcomes.csv"))
+    ran = run_command(backtest_command)
+    expect ran.exit_code == 1 and ran.stdout == "" and ran.stderr.contains("the table was saved")
+    expect read_file("table.csv") == lone_table
+  })
+}
+
 test "whenever a backtest is told to stop, it does so at once or saves both files" {
   kind = each<unix.SignalKind>(:int, :term, :hup, :quit)
   delay = 500ms + 1s * each(0..7)

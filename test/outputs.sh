@@ -38,3 +38,12 @@ for name in loop to_nowhere folder nowhere/../outcomes.csv; do
   expect 1 "the table was saved" table.csv "$name"
   test -s table.csv
 done
+
+# The outcomes are saved where a link leads, whether or not they're there yet.
+ln -s folder/outcomes.csv to_outcomes
+for _ in new old; do
+  python3 "$demo/services.py" "$PROGRAM" "$demo/examples.csv" "$demo/columns.json" \
+    --backtest plan.json --out table.csv --outcomes to_outcomes > counts.csv
+  test -L to_outcomes
+  test -s folder/outcomes.csv
+done

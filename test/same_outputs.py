@@ -1,6 +1,7 @@
 #!/usr/bin/env python3
 # Runs backtests that share their outputs side by side, and interrupts one, on a real disk. An argument multiplies the
 # number of trials.
+import fcntl
 import json
 import os
 import pathlib
@@ -8,6 +9,7 @@ import signal
 import subprocess
 import sys
 import threading
+import time
 
 sys.path.insert(0, str(pathlib.Path(__file__).resolve().parent.parent / "demo"))
 from services import Handler, serving
@@ -73,6 +75,13 @@ with serving({("s", "north"): []}) as url, serving({}, Stalling) as stalled_url:
         assert called.wait(60)
         run.send_signal(kind)
         assert run.wait(10) == -kind and saved_runs() == {"a"}
+
+        with OUTPUTS[1].open() as outcomes:
+            fcntl.flock(outcomes, fcntl.LOCK_EX)  # as another run does while it saves
+            run = start("b", url)
+            time.sleep(1)
+            run.send_signal(kind)
+            assert run.wait(10) == -kind and saved_runs() == {"a"}
 
         table = OUTPUTS[0].stat().st_ino
         run = start("b", url)
