@@ -16,12 +16,24 @@ pub fn entry_of(record: Record) -> Entry {
 
 pub data Logged { service: Service, series: Text, key: Text, entry: Entry }
 
+// A limit on the calls in each second, which the two services share.
+pub data RateLimit {
+  calls: Int,
+  retry_after: Int? = 1,                         // in seconds
+  delays_ms: List<Int> = [10, 100, 40, 70, 25],  // how long answers take, in turn
+  refusal_delay_ms: Int = 0,
+  refused_key: Text? = none,  // whose calls are always refused
+}
+
 pub shared type FakeServices {
   log: List<Logged> = [],
   rewrite: (Text, Text)? = none,
   // Far fewer than the program asks for, so that even a short log takes several pages.
   max_page_size: Int = 2,
-  pub readonly queries: List<Map<Text, Text>> = [],
+  pub readonly queries: List<Map<Text, Text>> = [],  // of the calls that weren't refused
+  limit: RateLimit? = none,
+  calls_by_second: Map<Int, Int> = Map(),
+  retry_times: Map<Text, Moment> = Map(),  // for each log, when its last Retry-After ends
 }
 
 pub fn FakeServices.new() -> FakeServices { FakeServices {} }
@@ -29,6 +41,8 @@ pub fn FakeServices.new() -> FakeServices { FakeServices {} }
 pub fn FakeServices.append(edit self, take logged: Logged) { @log.push(logged) }
 
 pub fn FakeServices.set_page_size(edit self, size: Int) { @max_page_size = size }
+
+pub fn FakeServices.set_limit(edit self, take limit: RateLimit) { @limit = limit }
 
 // Makes the services break their API, by replacing this text in every reply.
 pub fn FakeServices.rewrite_replies(edit self, right: Str, wrong: Str) { @rewrite = (right, wrong) }
@@ -39,6 +53,7 @@ Page is Json { writes_null = true }
 pub FakeServices is Peers {
   fn respond(edit self, request: PeerRequest) -> FakeResponse {
     expect request.route == ["GET", "records"]
+    if @refusal(request) is some(refused) { return refused }
     @queries.push(request.query)
     found = @log.filter(logged => is_asked_for(logged, request))
     start = (request.query.get("cursor") else "0").to_int() else return FakeResponse { status: 400 }
@@ -47,8 +62,29 @@ pub FakeServices is Peers {
     records = found[start..end].map(logged => logged.entry)
     var body = json.encode(Page { records, next: if end < found.size { "{end}" } else { none } })
     if @rewrite is some((right, wrong)) { body = body.replace(right, wrong) }
-    FakeResponse { body }
+    delays = @limit?.delays_ms else [0]
+    FakeResponse { body, delay_ms: delays[@queries.size % delays.size] }
   }
+}
+
+fn FakeServices.refusal(edit self, request: PeerRequest) -> FakeResponse? {
+  limit = try @limit
+  log = "{request.peer} {request.query["series"]} {request.query["key"]}"
+  if @retry_times.get(log) is some(allowed) { expect request.at >= allowed }
+
+  if request.query["key"] != limit.refused_key {
+    edit calls = @calls_by_second.get_or_insert(request.at.seconds(), 0)
+    calls += 1
+    if calls <= limit.calls { return none }
+  }
+
+  var refused = FakeResponse { status: 429, delay_ms: limit.refusal_delay_ms }
+  if limit.retry_after is some(seconds) {
+    refused.headers.push(("retry-after", "{seconds}"))
+    @retry_times[log] = request.at + 1s * seconds
+  }
+
+  refused
 }
 
 fn is_asked_for(logged: Logged, request: PeerRequest) -> Bool {

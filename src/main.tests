@@ -8,7 +8,7 @@ import server/scenarios {
   CommandResult, Peers, check_all_or_nothing, check_concurrent, checkpoint, main_host, peer_address,
   read_file, remove_file, run_command, set_disk_fault, set_peer, start_command, wait, write_file,
 }
-import ./fake_services { Entry, FakeServices, Logged, entry_of }
+import ./fake_services { Entry, FakeServices, Logged, RateLimit, entry_of }
 import ./helpers { hour, record }
 import ./model {
   Definition, Depot, Event, FactId, Heading, Hour, Nudge, Question, Series, Time, Trial,
@@ -1130,5 +1130,56 @@ test "a backtest's plan can't have an ahead" {
   with_roster(() => {
     write_file("plan.json", sample_plan.replace(`"7d"`, `"7d", "ahead": "6h"`))
     expect_refusal(backtest_command, "plan: line 2: the name at column 37 isn't allowed here")
+  })
+}
+
+// Depots k0, k1 and so on each have one example, and one fact whose value is their number.
+fn with_depots(count: Int, story: fn()) {
+  var asked = "at,depot\n"
+  for number in 0..count {
+    entry = Entry { id: "a", happened_at: january(1), recorded_at: january(1), value: F64(number) }
+    Peers.append(Logged { service: :depots, series: "backlog", key: "k{number}", entry })
+    asked.add("2027-01-01,k{number}\n")
+  }
+
+  with_services(() => {
+    write_backlog_column("latest", "1d")
+    write_file("examples.csv", asked)
+    write_file("table.csv", "an earlier table")
+    story()
+  })
+}
+
+// Returns the exit code, if the run ends in time, and what was printed.
+fn run_within(time_limit: Duration) -> (Int?, Text) {
+  running = start_command(command)
+  (running.wait_for_exit(time_limit), running.stdout())
+}
+
+fn expect_depots_table(count: Int, time_limit: Duration) {
+  expect run_within(time_limit) == (0, "column,filled,stale,missing\nbacklog,{count},0,0\n")
+  lines = List.filled_by(count, number => "2027-01-01,k{number},{number}\n")
+  expect read_file("table.csv") == "at,depot,backlog\n" + lines.join("")
+  expect Peers.queries.size == 2 * count
+}
+
+test "a rate limit takes at most twice the time that it needs, and changes nothing else" {
+  (count, calls) = each((20, 2), (20, 1), (200, 10))
+  Peers.set_limit(RateLimit { calls })
+  needed = 1s * (2 * count / calls)
+  with_depots(count, () => expect_depots_table(count, time_limit: needed * 2))
+}
+
+test "a service that never stops refusing every log, or just one, fails the run within a minute" {
+  limit = each(
+    RateLimit { calls: 0 },
+    RateLimit { calls: 0, refusal_delay_ms: 3000 },
+    RateLimit { calls: 1000, refused_key: "k7" },
+    RateLimit { calls: 1, refused_key: "k7" },
+  )
+  Peers.set_limit(limit)
+  with_depots(20, () => {
+    expect run_within(1m) == (3, "")
+    expect read_file("table.csv") == "an earlier table"
   })
 }
