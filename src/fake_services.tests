@@ -23,6 +23,7 @@ pub data RateLimit {
   delays_ms: List<Int> = [10, 100, 40, 70, 25],  // how long answers take, in turn
   refusal_delay_ms: Int = 0,
   refused_key: Text? = none,  // whose calls are always refused
+  errors: Int = 0,            // how many 500s each call gets besides
 }
 
 pub shared type FakeServices {
@@ -33,6 +34,7 @@ pub shared type FakeServices {
   pub readonly queries: List<Map<Text, Text>> = [],  // of the calls that weren't refused
   limit: RateLimit? = none,
   calls_by_second: Map<Int, Int> = Map(),
+  admitted: Map<Text, Int> = Map(),  // for each call, how many of its tries were within the limit
   retry_times: Map<Text, Moment> = Map(),  // for each log, when its last Retry-After ends
 }
 
@@ -75,7 +77,11 @@ fn FakeServices.refusal(edit self, request: PeerRequest) -> FakeResponse? {
   if request.query["key"] != limit.refused_key {
     edit calls = @calls_by_second.get_or_insert(request.at.seconds(), 0)
     calls += 1
-    if calls <= limit.calls { return none }
+    if calls <= limit.calls {
+      edit tries = @admitted.get_or_insert("{log} {request.query["limit"]}", 0)
+      tries += 1
+      return if tries <= limit.errors { FakeResponse { status: 500 } } else { none }
+    }
   }
 
   var refused = FakeResponse { status: 429, delay_ms: limit.refusal_delay_ms }

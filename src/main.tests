@@ -1170,6 +1170,51 @@ test "a rate limit takes at most twice the time that it needs, and changes nothi
   with_depots(count, () => expect_depots_table(count, time_limit: needed * 2))
 }
 
+type DepotCount = Int where 1 <= it <= 12
+type CallsPerSecond = Int where 1 <= it <= 4
+type ErrorCount = Int where 0 <= it <= 4
+
+table Pause | ms: Int {
+  instant   | 0
+  brief     | 30
+  long      | 1500
+  very_long | 20_000
+}
+
+table RetryAfter | seconds: Int? {
+  absent         | none
+  zero           | 0
+  a_second       | 1
+  the_most       | 160
+}
+
+test "no rate limit fails a run that would succeed without it" (
+  count: DepotCount,
+  calls: CallsPerSecond,
+  retry_after: RetryAfter,
+  delays: [Pause; 3],
+  refusal_delay: Pause,
+  errors: ErrorCount,
+) {
+  Peers.set_limit(RateLimit {
+    calls,
+    retry_after: retry_after.seconds,
+    delays_ms: delays.map(delay => delay.ms),
+    refusal_delay_ms: refusal_delay.ms,
+    errors,
+  })
+
+  with_depots(count, () => expect_depots_table(count, time_limit: 24h))
+}
+
+test "a limit that the two services share doesn't change the table" {
+  Peers.set_limit(RateLimit { calls: 1 })
+  with_sample(() => {
+    expect simulate(only: [], () => run_command(command)).exit_code == 0
+    expect read_file("table.csv") == sample_table
+  })
+}
+
 test "a service that never stops refusing every log, or just one, fails the run within a minute" {
   limit = each(
     RateLimit { calls: 0 },
