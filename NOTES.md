@@ -1,7 +1,9 @@
 # Notes
 
 ## Open questions
-None.
+- Is a 503 ever a rate limit? The ticket only names 429, so a 503 still uses up a call's five tries.
+- Should a run outlast a limit that someone else is using up? It only sees its own calls, so five
+  429s in a row with none of them getting through look like a service that never stops refusing.
 
 ## Rules that always hold
 1. No cell uses a fact or a correction that was recorded after its row's moment, whatever its
@@ -25,6 +27,7 @@ None.
 13. A column's `ahead` changes no other column, and no example's set or outcome.
 14. When the last save succeeds, a backtest's table and outcomes come from one run, whatever other
     backtest shares both outputs, and despite Ctrl-C or SIGTERM.
+15. A service's rate limit changes how long a run takes, and never what it saves or counts.
 
 ## Other rules
 - However a log's merged ranges are divided into groups of neighbors, it takes no more calls than
@@ -64,8 +67,11 @@ None.
 - A backtest holds an flock on the earlier outcomes file while it saves, and waits for as long as
   anyone else has one. A run with no backtest takes no turn, and replaces just the table.
 - Up to 8 calls run at once. Each gets 30 s, and up to 5 tries if it's lost, is cut short or gets a
-  408, 425, 429 or 5xx. Retry-After is obeyed for up to 160 s a call, and beyond that the run fails.
+  408, 425 or 5xx. Retry-After is obeyed for up to 160 s a call, and beyond that the run fails.
   A 404 is a failure, and not an empty log. A page of over 16 MiB is refused as incomplete.
+- 429s have five tries and 160 s of their own, which start again whenever another call to either
+  service gets through. So a log that's always refused fails the run only once the others are
+  fetched. One Retry-After of over 160 s fails it at once.
 - Besides its ranges, each log is asked for its first record, to tell stale cells from missing ones.
   The run fails if the service then has none, or gives one that's later than a record that it sent.
 - An outcome's range runs from `look_back` before its example through its cutoff. There's none if

@@ -155,6 +155,10 @@ more call gets the log's first record, to tell stale cells from missing ones.
 Whatever the page size, a log takes at most two calls more than reading it straight through, and a
 lone range at most one more than searching for it alone. NOTES.md has the exact rule.
 
+**A rate limit only slows a run down.** A call that gets a 429 waits as its Retry-After says, and is
+made again for as long as the run's other calls are getting through. If none is, the fifth 429 in a
+row fails the run.
+
 Records from between ranges change no cell or outcome, but every page is checked in full. So **a
 record that can't be read fails the run even if it lies between ranges,** where nothing needs it.
 
@@ -222,6 +226,7 @@ backdate `recorded_at`, and to have kept to its order in the pages that are skip
   many page sizes, and test/shared_calls.py counts the calls for a year of history.
 - Turning a search into a URL, turning a reply's JSON into records, rounding their times, retrying,
   and which address each service has.
+- That a rate limit changes only how long a run takes. Limits, delays and errors are drawn at random.
 - Reading the inputs: the column definitions, a backtest's plan, the text and order of the examples'
   fields, and what moment a timestamp means. Refusing headings or files that clash.
 - How a number, a set and a state are written, which of a line's counts is which, the messages and

@@ -7,6 +7,7 @@ import web
 import ./api { Archive, Page }
 import ./history { History, Record, Value, in_recorded_order, is_fetched, recorded_in }
 import ./plan { Source }
+import ./rate_limits
 import ./stamps { Stamp }
 import ./windows { Window, are_apart, covers, next_covered }
 
@@ -230,11 +231,12 @@ fn Client.get_page(self, address: Url) -> Page {
   Page { records: reply.records.map(entry => entry.record()), next }
 }
 
-// Every call only reads, so one that fails can simply be made again.
+// Every call only reads, so one that fails can simply be made again. A 429 uses up none of these
+// tries, since rate_limits deals with it.
 const retry = web.Retry {
   max_attempts: 5,
   first_delay: 250ms,
-  statuses: [408, 425, 429] + List.filled_by(100, offset => u16(500 + offset)),
+  statuses: [408, 425] + List.filled_by(100, offset => u16(500 + offset)),
   retry_truncated: true,
 }
 
@@ -246,7 +248,11 @@ fn Client.get(self, address: Url) -> web.Response {
     truncate_body: true,  // so that an error whose body breaks off is retried by its status
   }
 
-  web.with_retries(call, retry, () => noticing_cuts(@api.send(address, call))).require_success(call)
+  sent = web.with_retries(call, retry, () => {
+    noticing_cuts(rate_limits.wait_out(call, () => @api.send(address, call)))
+  })
+
+  sent.require_success(call)
 }
 
 // If a server gives no length, only the JSON shows whether all of it came.

@@ -233,6 +233,14 @@ test "a status gets five tries if it blames the service or the timing, and one i
   }
 }
 
+test "Retry-After is obeyed for up to 160 s a call" {
+  status = u16(each(429, 503))
+  wait_80 = web.reply(status, headers: [("retry-after", "80")])
+  expect fetch_after([wait_80, wait_80]) == (true, 4)
+  expect fetch_after([wait_80, wait_80, wait_80]) == (false, 3)
+  expect fetch_after([web.reply(status, headers: [("retry-after", "161")])]) == (false, 1)
+}
+
 test "a call that's lost or cut short gets five tries" {
   expect_five_tries(
     each(web.SendResult.timed_out, :lost(:no_response), :truncated(200, :ended_early))
