@@ -3,6 +3,7 @@
 import json
 import os
 import pathlib
+import random
 import resource
 import subprocess
 import sys
@@ -42,8 +43,28 @@ def run(url, columns, lines):
 steady = [
     {"id": str(i), "happened_at": stamp(2 * i), "recorded_at": stamp(2 * i), "value": i % 13} for i in range(260_000)
 ]
-with serving({("steady", "north"): steady}) as url:
+logs = {("steady", "north"): steady, ("steady", "south"): steady[:20_000]}
+
+# A `latest` is slow on this one, since most of its facts are yet to happen.
+logs["early", "north"] = [{**record, "happened_at": stamp(9 * i)} for i, record in enumerate(steady[:100_000])]
+
+with serving(logs) as url:
     rows, printed, busy = run(url, [column("c", "average")], [f"{DATES[i % 30]},north," for i in range(100_000)])
     assert {row[3] for row in rows[0::30]} == {"5.999912675013826"} and {row[3] for row in rows[29::30]} == {"6"}
     assert printed == "column,filled,stale,missing\nc,100000,0,0\n"
     assert busy < 10, f"{busy:.1f} s"
+
+    # The rows differ in their notes, and in the key of one column, so only the cells can be shared.
+    columns = [column(summary, summary) for summary in ["latest", "average", "minimum", "maximum"]]
+    columns += [column("early", "latest", series="early"), column("noted", "latest", key="note")]
+    pairs = [(date, depot) for date in DATES for depot in ["north", "south"]]
+    rows, _, alone = run(url, columns, [f"{date},{depot}," for date, depot in pairs])
+    cells = {pair: row[3:] for pair, row in zip(pairs, rows, strict=True)}
+
+    given = pairs * 1500
+    orders = {"in turn": given, "sorted": sorted(given), "shuffled": random.Random(1).sample(given, len(given))}
+    for name, order in orders.items():
+        lines = [f"{date}{'T00:00:00Z' * (i % 2)},{depot},n{i % 499}" for i, (date, depot) in enumerate(order)]
+        rows, _, busy = run(url, columns, lines)
+        assert rows == [line.split(",") + cells[pair] for line, pair in zip(lines, order)], name
+        assert busy < 2 * alone + 2, f"{name}: {busy:.1f} s, and {alone:.1f} s for one example a date"
