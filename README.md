@@ -252,6 +252,10 @@ With a `max_age` of 90m, 20,000 examples on 20 hourly logs take 200 calls, or ab
 each call brings a full page. Records from between ranges are dropped as they arrive.
 
 An `average`, `minimum` or `maximum` takes time in proportion to the records in its window:
-100,000 examples averaging 90 days of one log of 260,000 records took 24 s. A `latest` only passes
+100,000 examples averaging 90 days of one log of 260,000 records took 24 s. Examples with the same
+moment and key share their cell, so 100,000 on 30 dates, averaging a year of that log, take about a
+second.
+
+A `latest` only passes
 over those that are newer than its answer but can't be used, such as withdrawn ones, so a long
 `max_age` costs it little.
