@@ -1,8 +1,10 @@
 #!/usr/bin/env python3
 # Checks that a long max_age costs `latest` little on logs whose facts are usually withdrawn, as open incidents are.
+import itertools
 import json
 import os
 import pathlib
+import random
 import resource
 import subprocess
 import sys
@@ -46,3 +48,39 @@ cells, printed, busy = run(log, moments, "365d")
 assert cells == ["" if at % 4 else str(at // 4 % 13) for at in moments]
 assert printed == "column,filled,stale,missing\nc,25000,0,75000\n"
 assert busy < 10, f"{busy:.1f} s"
+
+# A fact is recorded each minute. These give when it happened, and when it's withdrawn.
+MINUTES = 30_000
+rng = random.Random(1)
+HAPPENINGS = {"on time": lambda at: at, "at any earlier time": lambda at: rng.randint(0, at)}
+ENDINGS = {
+    "at once": lambda at: at,
+    "after any time": lambda at: at + int(MINUTES ** rng.random()),
+    "halfway, newest first": lambda at: max(at, MINUTES // 2 + (MINUTES // 2 - at) // 100),
+}
+
+# These give what a fact's records say, besides or in place of being withdrawn.
+STORIES = {
+    "all withdrawn": lambda at, happened, ends: [(at, at, happened, at), (ends, at, happened, None)],
+    "a few stand": lambda at, happened, ends: [(at, at, happened, at)] + [(ends, at, ends, None)] * (at % 1000 > 0),
+    "older ones stand": lambda at, happened, ends: (
+        [(at, at, happened, at), (ends, at, happened, None)] if at % 3 else [(at, at, -at, at)]
+    ),
+    "backdated": lambda at, happened, ends: [(at, at, happened, at), (ends, at, -at, -at)],
+}
+
+
+def expected_cell(log, at):
+    standing = {fact: (happened, i, value) for i, (recorded, fact, happened, value) in enumerate(log) if recorded <= at}
+    return str(max((each for each in standing.values() if each[2] is not None), default=[""])[-1])
+
+
+moments = range(MINUTES)
+_, _, plain = run([(at // 2, at, at // 2, at) for at in range(2 * MINUTES)], moments, "1y")
+for names in itertools.product(HAPPENINGS, ENDINGS, STORIES):
+    happening, ending, story = HAPPENINGS[names[0]], ENDINGS[names[1]], STORIES[names[2]]
+    log = sorted((record for at in moments for record in story(at, happening(at), ending(at))), key=lambda each: each[0])
+    cells, _, busy = run(log, moments, "1y")
+    assert busy < 3 * plain + 0.5, f"{names}: {busy:.1f} s, and {plain:.1f} s with nothing withdrawn"
+    for at in rng.sample(moments, 10):
+        assert cells[at] == expected_cell(log, at), (names, at)
