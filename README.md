@@ -256,6 +256,6 @@ An `average`, `minimum` or `maximum` takes time in proportion to the records in 
 moment and key share their cell, so 100,000 on 30 dates, averaging a year of that log, take about a
 second.
 
-A `latest` only passes
-over those that are newer than its answer but can't be used, such as withdrawn ones, so a long
-`max_age` costs it little.
+A long `max_age` costs a `latest` little, however many facts have been withdrawn or corrected:
+100,000 examples on a year of 130,000 withdrawn facts take about a second. It does pass over the
+facts that are on record but have yet to happen, so a roster that's given months ahead is slower.

@@ -1,7 +1,7 @@
 // What a service has recorded about one thing, and which of its facts stood at a given moment.
 part latest
 
-import ./tournament { beats, is_tournament }
+import ./tournament { Winners, beats, is_tournament }
 import ./windows { Window, covers }
 
 // This range keeps any total of a column's values finite.
@@ -50,17 +50,31 @@ spec fn is_next_version(records: [Record], index: Int, next: Int) -> Bool {
     and every between in index + 1..next { records[between].id != records[index].id }
 }
 
+spec fn begins_by(began_at: Moment?, records: [Record]) -> Bool {
+  first = records.first() else return true
+  began_at is some(began) and began <= first.recorded_at
+}
+
+spec fn are_earliest(earliest: [Moment], records: [Record]) -> Bool {
+  earliest.size == records.size and every last, moment in earliest {
+    (every i in 0..=last { moment <= records[i].happened_at })
+      and any i in 0..=last { moment == records[i].happened_at }
+  }
+}
+
 // The parts of a log that were fetched.
 pub type History {
   pub readonly records: List<Record>,
   pub readonly began_at: Moment?,  // when the whole log's first record was recorded
   next_versions: List<Int>,        // many cells read a record, so its correction is found just once
-  winners: List<Int>,              // a tournament of the records, by when they happened
+  rounds: List<Winners>,           // a tournament of the records, by when they happened
+  earliest: List<Moment>,          // for each record, the earliest happened_at up to and with it
 }
-  claim in_recorded_order(@records)
+  claim in_recorded_order(@records) and begins_by(@began_at, @records)
   claim @next_versions.size == @records.size
   claim every i in 0..@records.size { is_next_version(@records, i, @next_versions[i]) }
-  claim @winners.size == @records.size and is_tournament(@winners, @records, 0)
+  claim @rounds.size == @records.size and is_tournament(@rounds, @records, @next_versions, 0)
+  claim are_earliest(@earliest, @records)
 
 // Whether `past` is what a service with this log gives for these windows.
 pub spec fn is_fetched(past: History, log: [Record], fetched: [Window]) -> Bool {
@@ -68,27 +82,44 @@ pub spec fn is_fetched(past: History, log: [Record], fetched: [Window]) -> Bool 
     and past.began_at == log.first()?.recorded_at
 }
 
-// Returns none unless the records are in the order that they were recorded.
+// Returns none unless the records are in the order that they were recorded, from `began_at` on.
 pub fn History.of(take records: List<Record>, began_at: Moment?) -> History? {
-  claim (result is not none) == in_recorded_order(old records)
+  claim (result is not none)
+    == (in_recorded_order(old records) and begins_by(began_at, old records))
   claim if result is some(history) {
     identical(history.records, old records) and history.began_at == began_at
   }
 
+  if records.first() is some(first) and first.recorded_at < (try began_at) { return none }
   for i in 1..records.size {
     if records[i].recorded_at < records[i - 1].recorded_at { return none }
   }
 
   next_versions = find_next_versions(records)
-  winners = tournament.play(records)
-  History { records, began_at, next_versions, winners }
+  rounds = tournament.play(records, next_versions)
+  earliest = find_earliest(records)
+  History { records, began_at, next_versions, rounds, earliest }
+}
+
+fn find_earliest(records: [Record]) -> List<Moment> {
+  claim are_earliest(result, records)
+
+  var earliest = List<Moment>()
+  earliest.reserve(records.size)
+  for done, record in records {
+    invariant are_earliest(earliest, records[..done])
+
+    earliest.push(min(record.happened_at, earliest.last() else record.happened_at))
+  }
+
+  earliest
 }
 
 fn find_next_versions(records: [Record]) -> List<Int> {
   claim result.size == records.size
   claim every i in 0..records.size { is_next_version(records, i, result[i]) }
 
-  var next_versions = List.filled(records.size, records.size), nearest = Map<Text, Int>()
+  var next_versions = List.filled(records.size, records.size), nearest = Map<Str, Int>()
   for index, record in reverse records {
     invariant every id, i in nearest { index <= i < records.size and records[i].id == id }
     invariant every i in index..records.size {
@@ -109,6 +140,7 @@ pub fn History.facts(self, scope: Scope) -> List<Fact> {
 
   (start, end) = span(@records, scope.recorded)
   var facts = List<Fact>()
+  facts.reserve(end - start)
   for index in start..end {
     invariant identical(
       facts + standing(@records[index..end], scope.happened),
@@ -137,8 +169,10 @@ pub fn History.has_older_record(self, window: Window) -> Bool {
       or any record in recorded_in(@records, window) { record.happened_at < window.start })
 
   if @began_at is some(began) and began < window.start { return true }
-  (start, end) = span(@records, window)
-  @records[start..end].any(record => record.happened_at < window.start)
+
+  // So the window's records start with the history's first.
+  (_, end) = span(@records, window)
+  end > 0 and @earliest[end - 1] < window.start
 }
 
 // Returns where the records that were recorded in the window start and end.

@@ -58,3 +58,4 @@ test "a scope can take facts that happen after its records end, but none of the 
 }
 
 expect History.of([record("a", 1, 2, 1.0), record("b", 1, 1, 1.0)], hour(1)) is none
+expect History.of([record("a", 1, 1, 1.0)], hour(2)) is none

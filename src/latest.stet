@@ -24,7 +24,7 @@ pub fn History.latest(self, scope: Scope) -> Fact? {
 
   (start, end) = span(@records, scope.recorded)
   search = Search { window: scope.happened, start, end }
-  found = @latest_in(@winners, 0, search, none)
+  found = @latest_in(@rounds, 0, search, none)
   proof latest_record_has_latest_fact(self, search, found)
   @fact_at(try found, end, scope.happened)
 }
@@ -44,29 +44,31 @@ spec fn History.holds_off(self, search: Search, leader: Int?, index: Int) -> Boo
 
 // Returns the latest of `leader` and the records that count in this tournament, which begins at the
 // record `first`.
-fn History.latest_in(self, winners: [Int], first: Int, search: Search, leader: Int?) -> Int? {
+fn History.latest_in(self, rounds: [Winners], first: Int, search: Search, leader: Int?) -> Int? {
   proved require 0 <= search.start <= search.end <= @records.size
-  proved require is_tournament(winners, @records, first)
+  proved require is_tournament(rounds, @records, @next_versions, first)
   proved require if leader is some(position) { @counts(search, position) }
 
   claim if result is some(position) { @counts(search, position) }
   claim if leader is some(position) { @holds_off(search, result, position) }
-  claim every index in first..first + winners.size {
+  claim every index in first..first + rounds.size {
     if @counts(search, index) { @holds_off(search, result, index) }
   }
 
-  winner = winners.last() else return leader
-  if search.end <= first or first + winners.size <= search.start { return leader }
+  winners = rounds.last() else return leader
+  if search.end <= first or first + rounds.size <= search.start { return leader }
+  winner = tournament.winner_at(winners, @next_versions, search.end) else return leader
   if @records[winner].happened_at < search.window.start { return leader }
   if leader is some(position) and not beats(@records, winner, position) { return leader }
 
   if @takes_lead(search, winner, leader) { return winner }
 
-  // The winner doesn't count. Its neighbors are the likeliest to come next, so they go first.
-  half = winners.size / 2
+  // The winner is outside the search, or has yet to happen. Its neighbors are the likeliest to come
+  // next, so they go first.
+  half = rounds.size / 2
   middle = first + half
-  before = winners[..half]
-  after = winners[half..winners.size - 1]
+  before = rounds[..half]
+  after = rounds[half..rounds.size - 1]
   so_far: Int? = if @takes_lead(search, middle, leader) { middle } else { leader }
   if winner <= middle {
     @latest_in(after, middle + 1, search, @latest_in(before, first, search, so_far))

@@ -84,7 +84,7 @@ pub fn Client.fetch(self, source: Source, planned: [Window]) -> History {
     fail BadReply.wrong_first_record
   }
 
-  History.of(take received.needed, began_at) else panic("the records were received in order")
+  History.of(take received.needed, began_at) else panic("the records were checked as they came")
 }
 
 spec fn needed(records: [Record], planned: [Window]) -> [Record] {
