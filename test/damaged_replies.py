@@ -1,0 +1,83 @@
+#!/usr/bin/env python3
+# Sends the built program replies whose bodies are damaged, over real sockets.
+import concurrent.futures
+import gzip
+import json
+import os
+import pathlib
+import subprocess
+import sys
+import tempfile
+import time
+
+sys.path.insert(0, str(pathlib.Path(__file__).resolve().parent.parent / "demo"))
+from services import Handler, serving
+
+STAMP = "2027-01-01T00:00:00Z"
+LOG = [{"id": "a", "happened_at": STAMP, "recorded_at": STAMP, "value": 7}]
+COLUMN = {"name": "c", "service": "depots", "series": "s", "key": "depot", "summary": "latest", "max_age": "1d"}
+TABLE = "at,depot,c\n2027-01-01,north,7\n"
+PAGE = json.dumps({"records": LOG, "next": None}).encode()
+ZIPPED = gzip.compress(PAGE)
+GZIP = "Content-Encoding: gzip\r\n"
+
+
+def sized(headers, body):
+    return f"{headers}Content-Length: {len(body)}\r\n", body
+
+
+# Each is some headers and a body. The connection closes after it.
+DAMAGED = {
+    "cut off, with no length": (GZIP, ZIPPED[:20]),
+    "plain text labelled as gzip": sized(GZIP, PAGE),
+}
+
+
+def run(status, reply, count):
+    """The first `count` calls get this reply. Returns the exit code, the table and the time of each call."""
+    calls = []
+
+    class Damaging(Handler):
+        def do_GET(self):
+            calls.append(time.monotonic())
+            assert self.headers["Accept-Encoding"] == "gzip"
+            if len(calls) > count:
+                return super().do_GET()
+            wait = "" if status == 200 else "Retry-After: 2\r\n"
+            self.wfile.write(f"HTTP/1.1 {status} X\r\nConnection: close\r\n{wait}{reply[0]}\r\n".encode() + reply[1])
+            self.close_connection = True
+
+    with tempfile.TemporaryDirectory(dir=".") as folder, serving({("s", "north"): LOG}, Damaging) as url:
+        pathlib.Path(folder, "examples.csv").write_text("at,depot\n2027-01-01,north\n")
+        pathlib.Path(folder, "columns.json").write_text(json.dumps([COLUMN]))
+        pathlib.Path(folder, "table.csv").write_text("an earlier table")
+        code = subprocess.run(
+            [os.environ["PROGRAM"], "examples.csv", "columns.json", "--out", "table.csv"],
+            cwd=folder,
+            env={**os.environ, "DEPOTS_URL": url, "DELIVERIES_URL": url},
+            capture_output=True,
+        ).returncode
+        return code, pathlib.Path(folder, "table.csv").read_text(), calls
+
+
+def error_is_retried(status, name):
+    code, table, calls = run(status, DAMAGED[name], 1)
+    return (code, table, len(calls)) == (0, TABLE, 3) and calls[1] - calls[0] >= 2
+
+
+def damaged_page_is_refused(name):
+    return run(200, DAMAGED[name], 99)[:2] == (3, "an earlier table")
+
+
+def whole_page_is_read(reply):
+    code, table, calls = run(200, reply, 99)
+    return (code, table, len(calls)) == (0, TABLE, 2)
+
+
+checks = [(error_is_retried, status, name) for status in [429, 500, 503] for name in DAMAGED]
+checks += [(damaged_page_is_refused, name) for name in DAMAGED]
+checks += [(whole_page_is_read, reply) for reply in [sized(GZIP, ZIPPED), (GZIP, ZIPPED)]]
+with concurrent.futures.ThreadPoolExecutor(16) as pool:
+    passed = list(pool.map(lambda check: check[0](*check[1:]), checks))
+failures = [f"{check[0].__name__}{check[1:]}"[:100] for check, ok in zip(checks, passed) if not ok]
+assert not failures, f"{len(failures)} of {len(checks)} failed:\n" + "\n".join(failures)
