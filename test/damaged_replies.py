@@ -20,6 +20,7 @@ TABLE = "at,depot,c\n2027-01-01,north,7\n"
 PAGE = json.dumps({"records": LOG, "next": None}).encode()
 ZIPPED = gzip.compress(PAGE)
 GZIP = "Content-Encoding: gzip\r\n"
+MAX_BYTES = 16 << 20
 
 
 def sized(headers, body):
@@ -29,7 +30,26 @@ def sized(headers, body):
 # Each is some headers and a body. The connection closes after it.
 DAMAGED = {
     "cut off, with no length": (GZIP, ZIPPED[:20]),
+    "cut off, with a length to match": sized(GZIP, ZIPPED[:20]),
+    "cut off in its trailer": (GZIP, ZIPPED[:-4]),
+    "shorter than its length": (sized(GZIP, ZIPPED)[0], ZIPPED[:20]),
     "plain text labelled as gzip": sized(GZIP, PAGE),
+    "empty": sized(GZIP, b""),
+    "a wrong checksum": sized(GZIP, ZIPPED[:-8] + bytes(4) + ZIPPED[-4:]),
+    "followed by junk": sized(GZIP, ZIPPED + b"junk"),
+    "bad chunks": (GZIP + "Transfer-Encoding: chunked\r\n", b"zz\r\n"),
+    "half of a page, zipped whole": (GZIP, gzip.compress(PAGE[:20])),
+    "another coding": sized("Content-Encoding: br\r\n", ZIPPED),
+    "too large": sized("", PAGE.ljust(MAX_BYTES + 1)),
+    "too large once unzipped": sized(GZIP, gzip.compress(PAGE.ljust(MAX_BYTES + 1))),
+}
+
+WHOLE = {
+    "with a length": sized(GZIP, ZIPPED),
+    "with no length": (GZIP, ZIPPED),
+    "in two members": sized(GZIP, gzip.compress(PAGE[:20]) + gzip.compress(PAGE[20:])),
+    "under its other name": sized("Content-Encoding: X-Gzip\r\n", ZIPPED),
+    "as large as is allowed": sized(GZIP, gzip.compress(PAGE.ljust(MAX_BYTES))),
 }
 
 
@@ -65,19 +85,24 @@ def error_is_retried(status, name):
     return (code, table, len(calls)) == (0, TABLE, 3) and calls[1] - calls[0] >= 2
 
 
+def lasting_error_is_not_retried(name):
+    code, table, calls = run(404, DAMAGED[name], 1)
+    return (code, table, len(calls)) == (3, "an earlier table", 1)
+
+
 def damaged_page_is_refused(name):
     return run(200, DAMAGED[name], 99)[:2] == (3, "an earlier table")
 
 
-def whole_page_is_read(reply):
-    code, table, calls = run(200, reply, 99)
+def whole_page_is_read(name):
+    code, table, calls = run(200, WHOLE[name], 99)
     return (code, table, len(calls)) == (0, TABLE, 2)
 
 
-checks = [(error_is_retried, status, name) for status in [429, 500, 503] for name in DAMAGED]
-checks += [(damaged_page_is_refused, name) for name in DAMAGED]
-checks += [(whole_page_is_read, reply) for reply in [sized(GZIP, ZIPPED), (GZIP, ZIPPED)]]
+checks = [(error_is_retried, status, name) for status in [408, 425, 429, 500, 502, 503] for name in DAMAGED]
+checks += [(check, name) for check in [lasting_error_is_not_retried, damaged_page_is_refused] for name in DAMAGED]
+checks += [(whole_page_is_read, name) for name in WHOLE]
 with concurrent.futures.ThreadPoolExecutor(16) as pool:
     passed = list(pool.map(lambda check: check[0](*check[1:]), checks))
-failures = [f"{check[0].__name__}{check[1:]}"[:100] for check, ok in zip(checks, passed) if not ok]
+failures = [f"{check[0].__name__}{check[1:]}" for check, ok in zip(checks, passed) if not ok]
 assert not failures, f"{len(failures)} of {len(checks)} failed:\n" + "\n".join(failures)
