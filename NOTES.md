@@ -69,6 +69,8 @@
 - Up to 8 calls run at once. Each gets 30 s, and up to 5 tries if it's lost, is cut short or gets a
   408, 425 or 5xx. Retry-After is obeyed for up to 160 s a call, and beyond that the run fails.
   A 404 is a failure, and not an empty log. A page of over 16 MiB is refused as incomplete.
+- An error is retried by its status and Retry-After, whatever state its body is in. A page whose gzip
+  is damaged counts as cut short, and the 16 MiB applies both before and after it's unzipped.
 - 429s have five tries and 160 s of their own, which start again whenever another call to either
   service gets through. So a log that's always refused fails the run only once the others are
   fetched. One Retry-After of over 160 s fails it at once.

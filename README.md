@@ -224,8 +224,8 @@ backdate `recorded_at`, and to have kept to its order in the pages that are skip
 ### Only tested
 - The limit on a log's calls. It's compared with every way to group the ranges of small logs, for
   many page sizes, and test/shared_calls.py counts the calls for a year of history.
-- Turning a search into a URL, turning a reply's JSON into records, rounding their times, retrying,
-  and which address each service has.
+- Turning a search into a URL, unzipping a reply, turning its JSON into records, rounding their
+  times, retrying, and which address each service has.
 - That a rate limit changes only how long a run takes. Limits, delays and errors are drawn at random.
 - Reading the inputs: the column definitions, a backtest's plan, the text and order of the examples'
   fields, and what moment a timestamp means. Refusing headings or files that clash.

@@ -1,6 +1,7 @@
 // The client for a history service. Both services have the API that README.md describes.
 part proofs/service
 
+import gzip
 import json { Json, RawJson }
 import time
 import web
@@ -12,6 +13,7 @@ import ./stamps { Stamp }
 import ./windows { Window, are_apart, covers, next_covered }
 
 const page_size = 1000
+const max_page_bytes = 16 << 20
 
 pub type Client { api: web.Client }
 
@@ -241,18 +243,41 @@ const retry = web.Retry {
 }
 
 fn Client.get(self, address: Url) -> web.Response {
+  // With `decompress`, an error whose gzip is damaged would lose its headers and not be retried.
   call = web.Request {
-    headers: [("accept", "application/json")],
+    headers: [("accept", "application/json"), ("accept-encoding", "gzip")],
     timeout: 30s,
-    decompress: true,
+    max_body: max_page_bytes,
     truncate_body: true,  // so that an error whose body breaks off is retried by its status
   }
 
   sent = web.with_retries(call, retry, () => {
-    noticing_cuts(rate_limits.wait_out(call, () => @api.send(address, call)))
+    noticing_cuts(unzipped(rate_limits.wait_out(call, () => @api.send(address, call))))
   })
 
   sent.require_success(call)
+}
+
+// Only a successful reply's body is ever read, so an error is left as it came.
+fn unzipped(take sent: web.SendResult) -> web.SendResult {
+  :response(response) = sent else return sent
+  [coding] = response.headers.all("content-encoding") else return sent
+  is_gzip = coding.equals_no_case_ascii("gzip") or coding.equals_no_case_ascii("x-gzip")
+  if not (is_gzip and response.ok()) or response.truncated { return sent }
+
+  body = gzip.decompress(response.body, max_output: max_page_bytes) catch e {
+    if e is :too_big {
+      return :response(web.Response { status: response.status, truncated: true })
+    }
+
+    return :truncated(response.status, :bad_gzip)
+  }
+
+  :response(web.Response {
+    status: response.status,
+    body,
+    maybe_truncated: response.maybe_truncated,
+  })
 }
 
 // If a server gives no length, only the JSON shows whether all of it came.
