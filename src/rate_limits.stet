@@ -29,13 +29,13 @@ const max_retry_after = 160s
 
 // Sends the call until it gets something other than a 429, or until that looks hopeless. A run has
 // only so many calls to get through, so one that's always refused still gives up in the end.
-pub fn wait_out(call: web.Request, send: fn() -> web.SendResult) -> web.SendResult {
+pub fn wait_out(send: fn() -> web.SendResult) -> web.SendResult {
   // The pauses and waits are counted from when another call was last seen to get through.
   var accepted = Traffic.accepted(), pauses = Backoff.new(max_refusals, 250ms), asked_in_all = 0s
   loop {
     Traffic.begin()
     sent = send()
-    was_refused = sent.status() == 429 and web.verdict(call, sent) is :busy(_)
+    was_refused = is_refused_for_now(sent)
     Traffic.end(was_refused)
     asked = web.retry_wait(sent)
     if not was_refused or asked > max_retry_after { return sent }
@@ -55,4 +55,10 @@ pub fn wait_out(call: web.Request, send: fn() -> web.SendResult) -> web.SendResu
 
     if not pauses.wait(at_least: asked) { return sent }
   }
+}
+
+// Like `web.with_retries`, this takes a service's word that another try won't help.
+fn is_refused_for_now(sent: web.SendResult) -> Bool {
+  if sent is :response(response) and response.header("x-should-retry") == "false" { return false }
+  sent.status() == 429
 }

@@ -252,7 +252,7 @@ fn Client.get(self, address: Url) -> web.Response {
   }
 
   sent = web.with_retries(call, retry, () => {
-    noticing_cuts(unzipped(rate_limits.wait_out(call, () => @api.send(address, call))))
+    noticing_cuts(unzipped(rate_limits.wait_out(() => @api.send(address, call))))
   })
 
   sent.require_success(call)

@@ -241,6 +241,11 @@ test "Retry-After is obeyed for up to 160 s a call" {
   expect fetch_after([web.reply(status, headers: [("retry-after", "161")])]) == (false, 1)
 }
 
+test "an error isn't retried if the service says that it won't help" {
+  sent = web.reply(u16(each(429, 503)), headers: [("x-should-retry", "false")])
+  expect fetch_after([sent]) == (false, 1)
+}
+
 test "a call that's lost or cut short gets five tries" {
   expect_five_tries(
     each(web.SendResult.timed_out, :lost(:no_response), :truncated(200, :ended_early))
