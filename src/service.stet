@@ -266,11 +266,10 @@ fn unzipped(take sent: web.SendResult) -> web.SendResult {
   if not (is_gzip and response.ok()) or response.truncated { return sent }
 
   body = gzip.decompress(response.body, max_output: max_page_bytes) catch e {
-    if e is :too_big {
-      return :response(web.Response { status: response.status, truncated: true })
-    }
+    if e is not :too_big { return :truncated(response.status, :bad_gzip) }
 
-    return :truncated(response.status, :bad_gzip)
+    // This is how the client gives a body that's over the limit before it's unzipped.
+    return :response(web.Response { ..response, truncated: true, truncation_accepted: true })
   }
 
   :response(web.Response {
