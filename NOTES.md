@@ -45,10 +45,11 @@
 - An example dated in the future gets a row like any other.
 - A record from exactly the row's moment is known. A fact that happens exactly at the target is
   used, and so is one that's exactly `max_age` old then.
-- A fact's age counts from when it happened, so correcting its value doesn't make it fresh.
-- A fact recorded ahead of time is only used if it happens by the target, and ages from when it was
-  recorded. So with a `max_age` of 12h, one that happened an hour ago but was recorded two days ago
-  isn't used.
+- A fact that's recorded once it has happened ages from when it happened, so correcting its value
+  doesn't make it fresh.
+- A fact recorded ahead of time is only used if it happens by the target, and ages from its last
+  record, so a correction can make it fresh. With a `max_age` of 12h, one that happened an hour ago
+  but was last recorded two days ago isn't used.
 - `latest` is the last fact to happen. A tie goes to the one whose record is later in the log, as
   does a tie between two versions of a fact.
 - `average` gives each fact the same weight. It's added up in floating point, so three facts of 0.1

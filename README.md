@@ -73,6 +73,10 @@ A roster ages from when it was recorded, so `max_age` has to cover the notice th
 and the shift itself. **A column whose `ahead` is longer than its `max_age` is always empty,** since
 everything that's known is too old by its target.
 
+**If `max_age` doesn't cover a roster's notice, `latest` can give a corrected shift that's already
+over.** A shift ages from its last record, so a correction makes it fresh while the shifts after it
+are too old to use. The cell then counts as filled, where it would otherwise have been stale.
+
 ## A backtest
 
     python3 demo/services.py tmp/main demo/examples.csv demo/columns.json --out tmp/table.csv \

@@ -1103,6 +1103,16 @@ test "a roster ages from its record to the target" {
   })
 }
 
+test "if max_age doesn't cover a roster's notice, a correction brings back a shift that's over" {
+  definition = roster_columns.replace("7d", "2d")
+  moments = [january(4, "09:00:00"), january(4, "17:00:00")]
+  with_roster(() => {
+    expect staff_at(moments, definition) == (["", ""], "staff,0,2,0")
+    log_shift("a", january(4, "06:00:00"), january(3), 11.0)
+    expect staff_at(moments, definition) == (["11", "11"], "staff,2,0,0")
+  })
+}
+
 test "an ahead beyond max_age needs only the first record, which counts once it has arrived" {
   definition = roster_columns.replace("7d", "1h")
   with_roster(() => {
