@@ -106,9 +106,7 @@ fn find_earliest(records: [Record]) -> List<Moment> {
 
   var earliest = List<Moment>()
   earliest.reserve(records.size)
-  for done, record in records {
-    invariant are_earliest(earliest, records[..done])
-
+  for record in records {
     earliest.push(min(record.happened_at, earliest.last() else record.happened_at))
   }
 

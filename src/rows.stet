@@ -161,9 +161,6 @@ fn fill_in(edit found: [Cell], group: [Asked], column: Column, past: History) {
   var cell = Cell.missing
   for k, asked in group {
     invariant if k > 0 { identical(cell, cells.cell(column, group[k - 1].at, past)) }
-    invariant every done in group[..k] {
-      identical(found[done.row], cells.cell(column, done.at, past))
-    }
 
     if k == 0 or asked.at != group[k - 1].at { cell = cells.cell(column, asked.at, past) }
     found[asked.row] = cell

@@ -94,14 +94,10 @@ fn winners_among(take entrants: List<Int>, records: [Record], ends: [Int]) -> Wi
   claim every i in old entrants { outlast(result, records, ends, i) }
 
   entrants.sort_by(i => (records[i].happened_at, i))
-  prove every later in 0..entrants.size {
-    every k in 0..later { not beats(records, entrants[k], entrants[later]) }
-  }
 
   var winners = List<Int>()
   for done, i in reverse entrants {
     invariant every winner in winners { entrants[done..].has(winner) }
-    invariant are_ranked(winners, records, ends)
     invariant every better in entrants[done..] { outlast(winners, records, ends, better) }
 
     if winners.last() is some(better) and ends[i] <= ends[better] { continue }
