@@ -88,7 +88,11 @@ fn save_outcomes(file: Path, text: Str, turn: Turn) -> Bool {
   } else {
     // A run that's too late to make the file may still be trying to, which `update` waits out.
     io.save(file, text) catch io.Error { reason: :busy, .. } {
-      io.update(file, _ => copy text.bytes)
+      io.update(file, _ => {
+        claim result == text.bytes
+
+        copy text.bytes
+      })
     }
   }
 
