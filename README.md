@@ -246,10 +246,10 @@ and on real sockets.
 
 ## Size
 Everything is held in memory. 100,000 examples over 260,000 records took about a second. Ten times
-as many of each took 48 s and 680 MB. A backtest of 100,000 examples on 262,800 records took 264
-calls and 1.5 s, and ten such logs took 13 s and 1.4 GB. An outcome's range runs to its cutoff, so
+as many of each took 9 s and 850 MB. A backtest of 100,000 examples on 262,800 records took 264
+calls and 1.5 s, and ten such logs took 6 s and 1.5 GB. An outcome's range runs to its cutoff, so
 one early example has its log read all the way to `split`. A million examples with eight columns on
-200 year-long rosters took about 10 s and 810 MB.
+200 year-long rosters took about 4 s and 870 MB.
 
 With a `max_age` of 90m, 20,000 examples on 20 hourly logs take 200 calls, or about a second at
 20 ms a call. Ranges that are more than a page apart still take a call each, one after another, and
