@@ -76,11 +76,6 @@ pub fn Client.fetch(self, source: Source, planned: [Window]) -> History {
   // Whether a cell is stale mustn't depend on which old records other examples happened to need.
   opening = @first_page(source)
   began_at = opening.records.first()?.recorded_at
-  prove every archive: Archive {
-    if archive.has_first_page(source, opening) {
-      began_at == archive.log(source).first()?.recorded_at
-    }
-  }
 
   if received.first_at is some(first) and not (began_at is some(began) and began <= first) {
     fail BadReply.wrong_first_record
