@@ -1,10 +1,5 @@
 # Notes
 
-## Open questions
-- Is a 503 ever a rate limit? The ticket only names 429, so a 503 still uses up a call's five tries.
-- Should a run outlast a limit that someone else is using up? It only sees its own calls, so five
-  429s in a row with none of them getting through look like a service that never stops refusing.
-
 ## Rules that always hold
 1. No cell uses a fact or a correction that was recorded after its row's moment, whatever its
    column's `ahead`.
@@ -27,7 +22,9 @@
 13. A column's `ahead` changes no other column, and no example's set or outcome.
 14. When the last save succeeds, a backtest's table and outcomes come from one run, whatever other
     backtest shares both outputs, and despite Ctrl-C or SIGTERM.
-15. A service's rate limit changes how long a run takes, and never what it saves or counts.
+15. A service's rate limit never changes what a run saves or counts. It only slows the run down,
+    unless it lets none of the run's calls through for five tries. That fails the run, whoever is
+    using the limit up. Only a 429 is a rate limit, and a 503 isn't.
 
 ## Other rules
 - However a log's merged ranges are divided into groups of neighbors, it takes no more calls than

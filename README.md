@@ -159,9 +159,11 @@ more call gets the log's first record, to tell stale cells from missing ones.
 Whatever the page size, a log takes at most two calls more than reading it straight through, and a
 lone range at most one more than searching for it alone. NOTES.md has the exact rule.
 
-**A rate limit only slows a run down.** A call that gets a 429 waits as its Retry-After says, and is
-made again for as long as the run's other calls are getting through. If none is, the fifth 429 in a
-row fails the run.
+**A rate limit only slows a run down, as long as it lets some of the run's calls through.** A call
+that gets a 429 waits as its Retry-After says, and is made again for as long as the run's other calls
+are getting through. If none gets through for five tries, the run fails, whoever is using the limit
+up. That can happen if a limit's period is longer than its Retry-After admits, or if it counts the
+calls that it refuses. A 503 isn't a rate limit, so a call that gets five of them fails the run.
 
 Records from between ranges change no cell or outcome, but every page is checked in full. So **a
 record that can't be read fails the run even if it lies between ranges,** where nothing needs it.
