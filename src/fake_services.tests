@@ -3,16 +3,10 @@ import json { Json }
 import time
 import server/scenarios { FakeResponse, PeerRequest, Peers }
 import ./columns { Service }
-import ./history { Record }
 
 // The times are sent as they're written here, with any offset and nanoseconds.
 pub data Entry { id: Text, happened_at: Text, recorded_at: Text, value: F64? }
 Entry is Json { writes_null = true }
-
-pub fn entry_of(record: Record) -> Entry {
-  Record { id, happened_at, recorded_at, value } = record
-  Entry { id, happened_at: "{happened_at}", recorded_at: "{recorded_at}", value }
-}
 
 pub data Logged { service: Service, series: Text, key: Text, entry: Entry }
 

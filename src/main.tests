@@ -1,5 +1,4 @@
 // These tests run the real main against two fake services, on a simulated disk and network.
-import json
 import sim
 import tasks
 import time
@@ -8,23 +7,20 @@ import server/scenarios {
   CommandResult, Peers, check_all_or_nothing, check_concurrent, checkpoint, main_host, peer_address,
   read_file, remove_file, run_command, set_disk_fault, set_peer, start_command, wait, write_file,
 }
-import ./fake_services { Entry, FakeServices, Logged, RateLimit, entry_of }
-import ./helpers { hour, record }
+import ./fake_services { Entry, FakeServices, Logged, RateLimit }
+import ./helpers { hour }
 import ./model {
   Definition, Depot, Event, FactId, Heading, Hour, Nudge, Question, Series, Time, Trial,
+}
+import ./scenes/setup {
+  ColumnJson, PlanJson, backlog, backtest_command, backtest_of, cells_at, command, delay_7d,
+  january, log_record, write_columns, write_moments, write_parcels, write_plan,
 }
 
 with scenarios
 with Peers = FakeServices.new()
 
-const command = "examples.csv columns.json --out table.csv"
-
-const sample_columns = `
-  [{"name": "backlog", "service": "depots", "series": "backlog", "key": "depot",
-    "summary": "latest", "max_age": "4h"},
-   {"name": "delay", "service": "deliveries", "series": "delay", "key": "depot",
-    "summary": "average", "max_age": "7d"}]
-  `
+const sample_columns: List<ColumnJson> = [backlog, ColumnJson { ..delay_7d, name: "delay" }]
 
 const sample_examples = """
   at,depot
@@ -53,27 +49,14 @@ fn with_services(story: fn()) {
 }
 
 fn with_sample(story: fn()) {
-  for each in [record("b", 2, 2, 40.0), record("b", 2, 4, 45.0)] {
-    Peers.append(Logged {
-      service: :depots,
-      series: "backlog",
-      key: "north",
-      entry: entry_of(each),
-    })
-  }
-
-  for each in [record("x", 1, 1, 10.0), record("y", 2, 5, 20.0), record("z", 1, 9, 90.0)] {
-    Peers.append(Logged {
-      service: :deliveries,
-      series: "delay",
-      key: "north",
-      entry: entry_of(each),
-    })
-  }
-
+  log_record(:backlog, "b", "{hour(2)}", "{hour(2)}", 40.0)
+  log_record(:backlog, "b", "{hour(2)}", "{hour(4)}", 45.0)
+  log_record(:delay_minutes, "x", "{hour(1)}", "{hour(1)}", 10.0)
+  log_record(:delay_minutes, "y", "{hour(2)}", "{hour(5)}", 20.0)
+  log_record(:delay_minutes, "z", "{hour(1)}", "{hour(9)}", 90.0)
   with_services(() => {
     write_file("examples.csv", sample_examples)
-    write_file("columns.json", sample_columns)
+    write_columns(sample_columns)
     write_file("table.csv", "an earlier table")
     story()
   })
@@ -103,9 +86,9 @@ test "if either service fails, the earlier table stays" {
   name = each("depots", "deliveries")
   with_sample(() => {
     set_peer(name, each(:status(404), :status(503), :stall, :down))
-    outcome = run_command(command)
-    expect outcome.exit_code == 3 and outcome.stdout == ""
-    expect outcome.stderr.contains("from the {name} service")
+    ran = run_command(command)
+    expect ran.exit_code == 3 and ran.stdout == ""
+    expect ran.stderr.contains("from the {name} service")
     expect read_file("table.csv") == "an earlier table"
   })
 }
@@ -113,30 +96,29 @@ test "if either service fails, the earlier table stays" {
 // Such a page used to pass for the last, so the row at 02:00 got 3 alone and 2 beside one at 01:00.
 test "a cursor under another name fails the run, whichever examples are asked for" {
   for at in 0..3 {
-    entry = entry_of(record("fact {at}", at, at, F64(at + 1)))
-    Peers.append(Logged { service: :depots, series: "backlog", key: "north", entry })
+    log_record(:backlog, "fact {at}", "{hour(at)}", "{hour(at)}", F64(at + 1))
   }
 
   other = each("", "1970-01-01T01:00:00Z,north\n")
   with_services(() => {
-    write_file("columns.json", sample_columns.replace("4h", "90m"))
+    write_columns([ColumnJson { ..backlog, max_age: "90m" }, sample_columns[1]])
     write_file("examples.csv", "at,depot\n{other}1970-01-01T02:00:00Z,north\n")
     expect run_command(command).exit_code == 0
     saved = read_file("table.csv") else panic("the table was saved")
     expect saved.ends_with("1970-01-01T02:00:00Z,north,3,\n")
 
     Peers.rewrite_replies(`"next"`, `"next_cursor"`)
-    outcome = run_command(command)
-    expect outcome.exit_code == 3 and outcome.stderr.contains("needs a next, or null")
+    ran = run_command(command)
+    expect ran.exit_code == 3 and ran.stderr.contains("needs a next, or null")
     expect read_file("table.csv") == saved
   })
 }
 
 test "whatever fails, the table is whole or untouched" {
   with_sample(() => {
-    outcome = simulate(() => run_command(command))
+    ran = simulate(() => run_command(command))
     saved = read_file("table.csv")
-    expect saved == sample_table or (outcome.exit_code != 0 and saved == "an earlier table")
+    expect saved == sample_table or (ran.exit_code != 0 and saved == "an earlier table")
   })
 }
 
@@ -146,9 +128,9 @@ test "a kill, a power cut or a failing disk never leaves part of a table" {
 
 test "a table that can't be saved has no counts" {
   with_sample(() => {
-    outcome = run_command("examples.csv columns.json --out nowhere/table.csv")
-    expect outcome.exit_code == 1 and outcome.stdout == ""
-    expect outcome.stderr.contains("can't save the table")
+    ran = run_command("examples.csv columns.json --out nowhere/table.csv")
+    expect ran.exit_code == 1 and ran.stdout == ""
+    expect ran.stderr.contains("can't save the table")
   })
 }
 
@@ -161,8 +143,8 @@ test "bad input is reported before any call is made" {
   with_sample(() => {
     write_file(file, text)
     since = checkpoint()
-    outcome = run_command(command)
-    expect outcome.exit_code == 2 and outcome.stderr.contains(message)
+    ran = run_command(command)
+    expect ran.exit_code == 2 and ran.stderr.contains(message)
     expect since.outgoing_calls("GET").is_empty()
   })
 }
@@ -171,8 +153,8 @@ test "the table can't overwrite an input" {
   input = each("examples.csv", "columns.json")
   with_sample(() => {
     before = read_file(input)
-    outcome = run_command("examples.csv columns.json --out ./{input}")
-    expect outcome.exit_code == 2 and outcome.stderr.contains("--out would overwrite it")
+    ran = run_command("examples.csv columns.json --out ./{input}")
+    expect ran.exit_code == 2 and ran.stderr.contains("--out would overwrite it")
     expect read_file(input) == before
   })
 }
@@ -184,60 +166,36 @@ test "a service's address is required" {
   })
 }
 
-// These times of day are all on one day.
-fn on_the_day(time: Str) -> Text { "2026-03-02T{time}:00Z" }
-
-fn log_backlog(id: Str, happened: Str, recorded: Str, value: F64) {
-  entry = Entry { id, happened_at: on_the_day(happened), recorded_at: on_the_day(recorded), value }
-  Peers.append(Logged { service: :depots, series: "backlog", key: "north", entry })
-}
-
-fn write_backlog_column(summary: Str, max_age: Str) {
-  column = json.object()
-    .put("name", "backlog")
-    .put("service", "depots")
-    .put("series", "backlog")
-    .put("key", "depot")
-    .put("summary", summary)
-    .put("max_age", max_age)
-    .finish()
-  write_file("columns.json", "[{column}]")
-}
-
-// Returns north's backlog over the 90 minutes up to each time, and the column's line of counts.
-fn backlogs_at(times: [Str], summary: Str) -> (List<Text>, Text) {
-  write_backlog_column(summary, "90m")
-  write_file("examples.csv", "at,depot\n" + times.map(at => "{on_the_day(at)},north\n").join(""))
-  outcome = run_command(command)
-  expect outcome.exit_code == 0
-  saved = read_file("table.csv") else panic("the table was saved")
-  (saved.lines()[1..].map(line => Text(line.split(',').list()[2])), outcome.stdout.lines()[1])
-}
+const backlog_90m = ColumnJson { ..backlog, max_age: "90m" }
 
 test "what's recorded between two examples' ranges changes neither row" {
-  log_backlog("a", happened: "06:00", recorded: "06:05", value: 40.0)
-  log_backlog("b", happened: "11:30", recorded: "09:00", value: 9.0)
-  log_backlog("a", happened: "06:00", recorded: "09:30", value: 140.0)
+  log_record(:backlog, "a", january(4, "06:00:00"), january(4, "06:05:00"), 40.0)
+  log_record(:backlog, "b", january(4, "11:30:00"), january(4, "09:00:00"), 9.0)
+  log_record(:backlog, "a", january(4, "06:00:00"), january(4, "09:30:00"), 140.0)
+  (seven, noon) = (january(4, "07:00:00"), january(4, "12:00:00"))
   with_services(() => {
-    expect backlogs_at(["07:00", "12:00"], "latest") == (["40", ""], "backlog,1,1,0")
-    expect backlogs_at(["07:00"], "latest") == (["40"], "backlog,1,0,0")
-    expect backlogs_at(["12:00"], "latest") == ([""], "backlog,0,1,0")
+    expect cells_at([seven, noon], backlog_90m) == (["40", ""], "backlog,1,1,0")
+    expect cells_at([seven], backlog_90m) == (["40"], "backlog,1,0,0")
+    expect cells_at([noon], backlog_90m) == ([""], "backlog,0,1,0")
   })
 }
 
 test "a record between two ranges doesn't make the earlier one's missing cell stale" {
-  log_backlog("a", happened: "01:00", recorded: "09:00", value: 40.0)
+  log_record(:backlog, "a", january(4, "01:00:00"), january(4, "09:00:00"), 40.0)
+  (seven, noon) = (january(4, "07:00:00"), january(4, "12:00:00"))
   with_services(() => {
-    expect backlogs_at(["07:00", "12:00"], "latest") == (["", ""], "backlog,0,1,1")
-    expect backlogs_at(["07:00"], "latest") == ([""], "backlog,0,0,1")
+    expect cells_at([seven, noon], backlog_90m) == (["", ""], "backlog,0,1,1")
+    expect cells_at([seven], backlog_90m) == ([""], "backlog,0,0,1")
   })
 }
 
 test "records that tie at the end of a range are each used once, though they fill several pages" {
-  for value in 1..=5 { log_backlog("fact {value}", "12:00", "12:00", F64(value)) }
-  log_backlog("fact 6", "17:00", "17:00", 8.0)
+  noon = january(4, "12:00:00")
+  for value in 1..=5 { log_record(:backlog, "fact {value}", noon, noon, F64(value)) }
+  log_record(:backlog, "fact 6", january(4, "17:00:00"), january(4, "17:00:00"), 8.0)
+  average = ColumnJson { ..backlog_90m, summary: "average" }
   with_services(() => {
-    expect backlogs_at(["12:00", "18:00"], "average") == (["3", "8"], "backlog,2,0,0")
+    expect cells_at([noon, january(4, "18:00:00")], average) == (["3", "8"], "backlog,2,0,0")
   })
 }
 
@@ -271,11 +229,10 @@ fn check_paging(recorded: [Int], ends: [Int], page_size: Int) {
 
   // The values are powers of two, so that no record can be left out unnoticed.
   for index, at in recorded {
-    entry = entry_of(record("fact {index}", at, at, 2.0.powi(index % 30)))
-    Peers.append(Logged { service: :depots, series: "backlog", key: "north", entry })
+    log_record(:backlog, "fact {index}", "{hour(at)}", "{hour(at)}", 2.0.powi(index % 30))
   }
 
-  var asked = "at,depot\n", expected = "at,depot,backlog\n"
+  var expected = "at,depot,backlog\n"
   for end in ends {
     var total = 0.0, count = 0
     for index, at in recorded {
@@ -285,13 +242,12 @@ fn check_paging(recorded: [Int], ends: [Int], page_size: Int) {
       }
     }
 
-    asked.add("{hour(end)},north\n")
     expected.add("{hour(end)},north,{if count == 0 { "" } else { "{total / F64(count)}" }}\n")
   }
 
   with_services(() => {
-    write_backlog_column("average", "1h")
-    write_file("examples.csv", asked)
+    write_columns([ColumnJson { ..backlog, summary: "average", max_age: "1h" }])
+    write_moments(ends.map(end => "{hour(end)}"))
     expect run_command(command).exit_code == 0
     expect read_file("table.csv") == expected
   })
@@ -381,6 +337,18 @@ fn every_column(ages: [Hour; 4], aheads: [Hour?; 4]) -> List<Definition> {
   wanted
 }
 
+// Puts all of these events in north's load, and on the hour.
+fn crowded(events: [Event]) -> List<Event> {
+  events.map(event => Event {
+    ..event,
+    is_delivery: false,
+    series: :load,
+    depot: :north,
+    happened: Time { hour: event.happened.hour },
+    recorded: Time { hour: event.recorded.hour },
+  })
+}
+
 test "together or alone, examples get the rows that a plain model gives" (
   events: List<Event>,
   questions: List<Question>,
@@ -396,17 +364,9 @@ test "the model agrees on a single crowded log, where ties and corrections are c
   ages: [Hour; 4],
   aheads: [Hour?; 4],
 ) {
-  crowded = events.map(event => Event {
-    ..event,
-    is_delivery: false,
-    series: :load,
-    depot: :north,
-    happened: Time { hour: event.happened.hour },
-    recorded: Time { hour: event.recorded.hour },
-  })
-
   questions = moments.map(at => Question { depot: :north, destination: :unnamed, at })
-  compare_with_model(crowded, questions, every_column(ages, [none; 4]) + every_column(ages, aheads))
+  wanted = every_column(ages, [none; 4]) + every_column(ages, aheads)
+  compare_with_model(crowded(events), questions, wanted)
 }
 
 test "the model agrees on a record within a microsecond of either end of a window" {
@@ -470,17 +430,10 @@ test "the model agrees on a record within a microsecond of max_age, a row's mome
 }
 
 test "a row in a leap second doesn't get what was recorded after it" {
-  entry = Entry {
-    id: "a",
-    happened_at: "2016-12-31T23:00:00Z",
-    recorded_at: "2017-01-01T00:00:00.2Z",
-    value: 7.0,
-  }
-
-  Peers.append(Logged { service: :depots, series: "backlog", key: "north", entry })
+  log_record(:backlog, "a", "2016-12-31T23:00:00Z", "2017-01-01T00:00:00.2Z", 7.0)
   with_services(() => {
-    write_file("columns.json", sample_columns)
-    write_file("examples.csv", "at,depot\n2016-12-31T23:59:60.5Z,north\n")
+    write_columns(sample_columns)
+    write_moments(["2016-12-31T23:59:60.5Z"])
     expect run_command(command).exit_code == 0
     expect read_file("table.csv") == "at,depot,backlog,delay\n2016-12-31T23:59:60.5Z,north,,\n"
   })
@@ -508,59 +461,28 @@ const instants: List<(Text, Bool)> = [
 test "however two times are written, a row has a record just if it surely came first" {
   // The log has a record from every instant, whose value is that instant's position.
   for position, (recorded_at, _) in instants {
-    entry = Entry {
-      id: "a",
-      happened_at: "2016-12-31T23:00:00Z",
-      recorded_at,
-      value: F64(position),
-    }
-
-    Peers.append(Logged { service: :depots, series: "backlog", key: "north", entry })
+    log_record(:backlog, "a", "2016-12-31T23:00:00Z", recorded_at, F64(position))
   }
 
-  var asked = "at,depot\n", expected = "at,depot,backlog,delay\n", last_known = 0
+  var expected = "at,depot,backlog,delay\n", last_known = 0
   for position, (at, is_whole) in instants {
     if is_whole { last_known = position }
-    asked.add("{at},north\n")
     expected.add("{at},north,{last_known},\n")
   }
 
   with_services(() => {
-    write_file("columns.json", sample_columns)
-    write_file("examples.csv", asked)
+    write_columns(sample_columns)
+    write_moments(instants.map(((at, _)) => at))
     expect run_command(command).exit_code == 0
     expect read_file("table.csv") == expected
   })
 }
 
-const backtest_command = "{command} --backtest plan.json --outcomes outcomes.csv"
-
-const sample_plan = `
-  {"name": "delay", "service": "deliveries", "series": "delay_minutes", "key": "depot",
-   "id": "parcel", "look_back": "7d", "split": "2027-01-10", "as_of": "2027-01-20"}
-  `
-
-const delay_7d = `
-  [{"name": "delay_7d", "service": "deliveries", "series": "delay_minutes", "key": "depot",
-    "summary": "average", "max_age": "7d"}]
-  `
-
-fn january(day: Int, time: Str = "00:00:00") -> Text { "2027-01-{day.zero_pad(2)}T{time}Z" }
-
-fn log_delay(id: Str, happened: Str, recorded: Str, value: F64?, depot: Str = "north") {
-  entry = Entry { id, happened_at: happened, recorded_at: recorded, value }
-  Peers.append(Logged { service: :deliveries, series: "delay_minutes", key: depot, entry })
-}
-
-fn write_parcels(lines: [Str]) {
-  write_file("examples.csv", "parcel,at,depot\n" + lines.join("\n"))
-}
-
 fn with_backtest(story: fn()) {
   with_services(() => {
     write_parcels(["a,2027-01-04,north"])
-    write_file("columns.json", delay_7d)
-    write_file("plan.json", sample_plan)
+    write_columns([delay_7d])
+    write_plan(PlanJson {})
     write_file("table.csv", "an earlier table")
     write_file("outcomes.csv", "earlier outcomes")
     story()
@@ -571,22 +493,13 @@ fn has_earlier_files() -> Bool {
   read_file("table.csv") == "an earlier table" and read_file("outcomes.csv") == "earlier outcomes"
 }
 
-// Returns what each example's outcome row has after its own fields, and what was printed.
-fn backtest_of(lines: [Str]) -> (List<Text>, Text) {
-  write_parcels(lines)
-  ran = run_command(backtest_command)
-  expect ran.exit_code == 0
-  saved = read_file("outcomes.csv") else panic("the outcomes were saved")
-  (saved.lines()[1..].map(line => line.split(',').list()[3..].join(",")), ran.stdout)
-}
-
 test "a backtest saves each outcome as of its cutoff, and leaves the table as it would be" {
-  log_delay("a", january(6), january(6), 10.0)
-  log_delay("b", january(9, "12:00:00"), january(11), 20.0)
-  log_delay("a", january(6), january(12), 90.0)
-  log_delay("c", january(12), january(12), 30.0)
-  log_delay("c", january(12), january(15), 35.0)
-  log_delay("d", january(21), january(21), 5.0)
+  log_record(:delay_minutes, "a", january(6), january(6), 10.0)
+  log_record(:delay_minutes, "b", january(9, "12:00:00"), january(11), 20.0)
+  log_record(:delay_minutes, "a", january(6), january(12), 90.0)
+  log_record(:delay_minutes, "c", january(12), january(12), 30.0)
+  log_record(:delay_minutes, "c", january(12), january(15), 35.0)
+  log_record(:delay_minutes, "d", january(21), january(21), 5.0)
   expected_table = """
     parcel,at,depot,delay_7d
     a,2027-01-04,north,
@@ -618,10 +531,10 @@ test "a backtest saves each outcome as of its cutoff, and leaves the table as it
 }
 
 test "a record from exactly the cutoff counts, as does one from exactly the example's moment" {
-  log_delay("c", january(8), january(8), 9.0)
-  log_delay("d", january(7), january(9), 0.0)
-  log_delay("a", january(10), january(10), 7.0)
-  log_delay("b", january(10), january(10, "00:00:00.000001"), 7.0)
+  log_record(:delay_minutes, "c", january(8), january(8), 9.0)
+  log_record(:delay_minutes, "d", january(7), january(9), 0.0)
+  log_record(:delay_minutes, "a", january(10), january(10), 7.0)
+  log_record(:delay_minutes, "b", january(10), january(10, "00:00:00.000001"), 7.0)
   with_backtest(() => {
     (found, printed) = backtest_of([
       "a,2027-01-08,north", "b,2027-01-08,north", "c,2027-01-08,north", "d,2027-01-08,north",
@@ -632,10 +545,10 @@ test "a record from exactly the cutoff counts, as does one from exactly the exam
 }
 
 test "examples that share an id each have their own outcome, together or alone" {
-  log_delay("a", january(6), january(6), 10.0)
-  log_delay("a", january(6), january(8), none)
-  log_delay("a", january(11), january(11), 12.0)
-  lines: List<Str> = ["a,2027-01-05,north", "a,2027-01-07,north", "a,2027-01-10,north"]
+  log_record(:delay_minutes, "a", january(6), january(6), 10.0)
+  log_record(:delay_minutes, "a", january(6), january(8), none)
+  log_record(:delay_minutes, "a", january(11), january(11), 12.0)
+  lines: List<Text> = ["a,2027-01-05,north", "a,2027-01-07,north", "a,2027-01-10,north"]
   expected: List<Text> = ["train,withdrawn,", "train,early,", "test,known,12"]
   with_backtest(() => {
     expect backtest_of(lines).0 == expected
@@ -644,7 +557,7 @@ test "examples that share an id each have their own outcome, together or alone" 
 }
 
 test "a fact recorded ahead of time is known once it happens, if it's within look_back" {
-  log_delay("a", january(12), january(3), 15.0)
+  log_record(:delay_minutes, "a", january(12), january(3), 15.0)
   with_backtest(() => {
     expect backtest_of(["a,2027-01-04,north", "a,2027-01-10,north", "a,2027-01-11,north"]).0
       == ["train,pending,", "test,known,15", "test,pending,"]
@@ -652,8 +565,8 @@ test "a fact recorded ahead of time is known once it happens, if it's within loo
 }
 
 test "an outcome needs a key and an id, and uses neither another log nor what a cell fetched" {
-  log_delay("s", january(6), january(6), 4.0, depot: "south")
-  log_delay("a", january(22), january(22), 3.0)
+  log_record(:delay_minutes, "s", january(6), january(6), 4.0, depot: "south")
+  log_record(:delay_minutes, "a", january(22), january(22), 3.0)
   with_backtest(() => {
     expect backtest_of([
       ",2027-01-04,north", "a,2027-01-04,", "s,2027-01-04,north", "a,2027-01-25,north",
@@ -671,9 +584,9 @@ fn expect_refusal(arguments: Str, message: Str) {
 
 test "a plan that's bad, or doesn't suit the table, is refused before any call" {
   (file, text, message) = each(
-    ("plan.json", sample_plan.replace("01-20", "01-09"), "plan: as_of can't be before split"),
-    ("plan.json", sample_plan.replace("parcel", "box"), "there's no heading called box"),
-    ("plan.json", sample_plan.replace(`"delay"`, `"delay_7d"`), "heading delay_7d repeats"),
+    ("plan.json", PlanJson { as_of: "2027-01-09" }.text(), "plan: as_of can't be before split"),
+    ("plan.json", PlanJson { id: "box" }.text(), "there's no heading called box"),
+    ("plan.json", PlanJson { name: "delay_7d" }.text(), "heading delay_7d repeats"),
     ("plan.json", Text("[]"), "the backtest's plan: "),
     ("examples.csv", Text("parcel,at,depot,delay_state\n"), "heading delay_state repeats"),
   )
@@ -712,7 +625,7 @@ test "the two outputs can't be one file, whether or not it exists yet" {
 
 test "if only the outcomes' service fails, both earlier files stay" {
   with_backtest(() => {
-    write_backlog_column("latest", "12h")
+    write_columns([ColumnJson { ..backlog, max_age: "12h" }])
     set_peer("deliveries", :status(500))
     ran = run_command(backtest_command)
     expect ran.exit_code == 3 and ran.stdout == "" and has_earlier_files()
@@ -739,7 +652,7 @@ test "if the table can't be saved, nor are the outcomes" {
 }
 
 test "whatever fails in a backtest, each file is whole or untouched, and the table comes first" {
-  log_delay("a", january(6), january(6), 10.0)
+  log_record(:delay_minutes, "a", january(6), january(6), 10.0)
   outcomes = "parcel,at,depot,delay_set,delay_state,delay\na,2027-01-04,north,train,known,10\n"
   with_backtest(() => {
     ran = simulate(() => run_command(backtest_command))
@@ -876,18 +789,9 @@ test "the model agrees on the outcomes in a single crowded log, which a column r
   look_back: Hour,
   cutoffs: [Hour; 2],
 ) {
-  crowded = events.map(event => Event {
-    ..event,
-    is_delivery: false,
-    series: :load,
-    depot: :north,
-    happened: Time { hour: event.happened.hour },
-    recorded: Time { hour: event.recorded.hour },
-  })
-
   asked = north_load_backtest(look_back, [Time { hour: cutoffs[0] }, Time { hour: cutoffs[1] }])
   hourly = List.filled_by(10, at => Time { hour: at })
-  compare_backtest(crowded, north_parcels(hourly), [north_load], asked)
+  compare_backtest(crowded(events), north_parcels(hourly), [north_load], asked)
 }
 
 test "the model agrees on a record within a microsecond of look_back, an example or a cutoff" {
@@ -927,7 +831,9 @@ test "a log that a column and a backtest both read takes no more calls than its 
   Peers.set_page_size(page_size)
   var recorded = List<Int>()
   for at, count in counts { recorded.grow_by(count, at) }
-  for at in recorded { log_delay("a", "{hour(at)}", "{hour(at)}", 1.0) }
+  for at in recorded {
+    log_record(:delay_minutes, "a", "{hour(at)}", "{hour(at)}", 1.0)
+  }
 
   split = min(cutoffs[0], cutoffs[1])
   as_of = max(cutoffs[0], cutoffs[1])
@@ -939,62 +845,31 @@ test "a log that a column and a backtest both read takes no more calls than its 
   }
 
   with_backtest(() => {
-    write_file(
-      "examples.csv",
-      "parcel,at,depot\n" + asked.map(at => "a,{hour(at)},north\n").join(""),
-    )
-    write_file("columns.json", delay_7d.replace(`"7d"`, `"1h"`))
-    write_file(
-      "plan.json",
-      sample_plan
-        .replace("7d", "2h")
-        .replace("2027-01-10", "{hour(split)}")
-        .replace("2027-01-20", "{hour(as_of)}"),
-    )
+    write_parcels(asked.map(at => "a,{hour(at)},north"))
+    write_columns([ColumnJson { ..delay_7d, max_age: "1h" }])
+    write_plan(PlanJson { look_back: "2h", split: "{hour(split)}", as_of: "{hour(as_of)}" })
     expect run_command(backtest_command).exit_code == 0
   })
 
   expect Peers.queries.size <= allowed_calls(recorded, needed, page_size)
 }
 
-const roster_columns = `
-  [{"name": "staff", "service": "depots", "series": "staff", "key": "depot",
-    "summary": "latest", "max_age": "7d", "ahead": "6h"}]
-  `
-
-fn log_shift(id: Str, happened: Str, recorded: Str, value: F64?) {
-  entry = Entry { id, happened_at: happened, recorded_at: recorded, value }
-  Peers.append(Logged { service: :depots, series: "staff", key: "north", entry })
-}
+const staff = ColumnJson { name: "staff", series: :staff, max_age: "7d", ahead: `"6h"` }
 
 fn with_roster(story: fn()) {
-  log_shift("a", january(4, "06:00:00"), january(1), 12.0)
-  log_shift("b", january(4, "14:00:00"), january(1), 8.0)
-  log_shift("c", january(4, "22:00:00"), january(1), 4.0)
+  log_record(:staff, "a", january(4, "06:00:00"), january(1), 12.0)
+  log_record(:staff, "b", january(4, "14:00:00"), january(1), 8.0)
+  log_record(:staff, "c", january(4, "22:00:00"), january(1), 4.0)
   with_backtest(() => {
-    write_file("columns.json", roster_columns)
+    write_columns([staff])
     story()
   })
 }
 
-// Returns north's staff for an example at each of these moments, and the column's line of counts.
-fn staff_at(moments: [Text], definition: Str = roster_columns) -> (List<Text>, Text) {
-  write_file("columns.json", definition)
-  write_file("examples.csv", "at,depot\n" + moments.map(at => "{at},north\n").join(""))
-  ran = run_command(command)
-  expect ran.exit_code == 0
-  saved = read_file("table.csv") else panic("the table was saved")
-  (saved.lines()[1..].map(line => Text(line.split(',').list()[2])), ran.stdout.lines()[1])
-}
-
 // Runs `staff`, with this JSON as its `ahead`, beside `staff_now`, which has none.
 fn run_beside_staff_now(ahead: Str) -> CommandResult {
-  staff_now =
-    roster_columns.replace(`"name": "staff"`, `"name": "staff_now"`).replace(`, "ahead": "6h"`, "")
-  write_file(
-    "columns.json",
-    roster_columns.replace(`"6h"`, ahead).replace("]", ",") + staff_now.replace("[", ""),
-  )
+  staff_now = ColumnJson { ..staff, name: "staff_now", ahead: none }
+  write_columns([ColumnJson { ..staff, ahead }, staff_now])
   write_parcels([
     "p1,2027-01-04T01:00:00Z,north",
     "p2,2027-01-04T07:59:59.999999Z,north",
@@ -1034,7 +909,7 @@ test "an ahead of zero or null gives the cells, counts and calls that no ahead d
       """
 
     queries = Peers.queries
-    write_file("columns.json", roster_columns.replace(`, "ahead": "6h"`, ""))
+    write_columns([ColumnJson { ..staff, ahead: none }])
     expect run_command(command).exit_code == 0
     expect Peers.queries == queries + queries
   })
@@ -1043,7 +918,7 @@ test "an ahead of zero or null gives the cells, counts and calls that no ahead d
 test "an ahead that isn't a length of time, or is negative, is refused by name before any call" {
   ahead = each(`"-1h"`, `"soon"`, "6")
   with_roster(() => {
-    write_file("columns.json", roster_columns.replace(`"6h"`, ahead))
+    write_columns([ColumnJson { ..staff, ahead }])
     expect_refusal(command, "ahead")
   })
 }
@@ -1053,32 +928,32 @@ test "every summary takes in the facts up to the target" {
     each(("average", "10", "8"), ("minimum", "8", "4"), ("maximum", "12", "12"))
   with_roster(() => {
     moments = [january(4, "09:00:00"), january(4, "17:00:00")]
-    expect staff_at(moments, roster_columns.replace("latest", summary)).0 == [at_nine, at_five]
+    expect cells_at(moments, ColumnJson { ..staff, summary }).0 == [at_nine, at_five]
   })
 }
 
 test "a shift that's yet to start can be corrected or withdrawn" {
   with_roster(() => {
-    log_shift("b", january(4, "14:00:00"), january(2), 9.0)
-    log_shift("c", january(4, "22:00:00"), january(2), none)
-    expect staff_at([january(4, "09:00:00"), january(4, "17:00:00")]).0 == ["9", "9"]
+    log_record(:staff, "b", january(4, "14:00:00"), january(2), 9.0)
+    log_record(:staff, "c", january(4, "22:00:00"), january(2), none)
+    expect cells_at([january(4, "09:00:00"), january(4, "17:00:00")], staff).0 == ["9", "9"]
   })
 }
 
 test "a correction can move a shift past the target" {
   with_roster(() => {
-    log_shift("b", january(4, "16:00:00"), january(2), 8.0)
-    expect staff_at([january(4, "09:00:00"), january(4, "17:00:00")]).0 == ["12", "4"]
+    log_record(:staff, "b", january(4, "16:00:00"), january(2), 8.0)
+    expect cells_at([january(4, "09:00:00"), january(4, "17:00:00")], staff).0 == ["12", "4"]
   })
 }
 
 test "a roster that changes before the target only changes the rows that already knew" {
   (id, value, changed) = each<(Str, F64?, Str)>(("b", 5.0, "5"), ("b", none, "12"), ("d", 7.0, "7"))
   with_roster(() => {
-    log_shift(id, january(4, "14:00:00"), january(4, "11:00:00"), value)
+    log_record(:staff, id, january(4, "14:00:00"), january(4, "11:00:00"), value)
     before = january(4, "10:59:59.999999")
-    expect staff_at([before]).0 == ["8"]
-    expect staff_at([before, january(4, "11:00:00")]).0 == ["8", changed]
+    expect cells_at([before], staff).0 == ["8"]
+    expect cells_at([before, january(4, "11:00:00")], staff).0 == ["8", changed]
   })
 }
 
@@ -1104,20 +979,20 @@ test "a roster ages from its record to the target" {
 }
 
 test "if max_age doesn't cover a roster's notice, a correction brings back a shift that's over" {
-  definition = roster_columns.replace("7d", "2d")
+  column = ColumnJson { ..staff, max_age: "2d" }
   moments = [january(4, "09:00:00"), january(4, "17:00:00")]
   with_roster(() => {
-    expect staff_at(moments, definition) == (["", ""], "staff,0,2,0")
-    log_shift("a", january(4, "06:00:00"), january(3), 11.0)
-    expect staff_at(moments, definition) == (["11", "11"], "staff,2,0,0")
+    expect cells_at(moments, column) == (["", ""], "staff,0,2,0")
+    log_record(:staff, "a", january(4, "06:00:00"), january(3), 11.0)
+    expect cells_at(moments, column) == (["11", "11"], "staff,2,0,0")
   })
 }
 
 test "an ahead beyond max_age needs only the first record, which counts once it has arrived" {
-  definition = roster_columns.replace("7d", "1h")
+  column = ColumnJson { ..staff, max_age: "1h" }
   with_roster(() => {
-    expect staff_at(["2026-12-31T23:00:00Z"], definition) == ([""], "staff,0,0,1")
-    expect staff_at([january(1), january(4, "09:00:00")], definition) == (["", ""], "staff,0,2,0")
+    expect cells_at(["2026-12-31T23:00:00Z"], column) == ([""], "staff,0,0,1")
+    expect cells_at([january(1), january(4, "09:00:00")], column) == (["", ""], "staff,0,2,0")
     expect Peers.queries.map(query => query["limit"]) == ["1", "1"]
 
     set_peer("depots", :status(404))
@@ -1126,19 +1001,23 @@ test "an ahead beyond max_age needs only the first record, which counts once it 
 }
 
 test "a target after the split changes neither an example's set nor its outcome" {
-  log_delay("p1", january(7, "12:00:00"), january(7, "12:00:00"), 20.0)
-  ahead = each(`, "ahead": "6h"`, "")
+  log_record(:delay_minutes, "p1", january(7, "12:00:00"), january(7, "12:00:00"), 20.0)
+  ahead = each(staff.ahead, none)
   with_roster(() => {
-    write_file("columns.json", roster_columns.replace(`, "ahead": "6h"`, ahead))
-    write_file("plan.json", sample_plan.replace("01-10", "01-06").replace("01-20", "01-08"))
+    write_columns([ColumnJson { ..staff, ahead }])
+    write_plan(PlanJson { split: "2027-01-06", as_of: "2027-01-08" })
     expect backtest_of(["p1,2027-01-05T23:00:00Z,north"]).0 == ["train,pending,"]
     expect read_file("table.csv") == "parcel,at,depot,staff\np1,2027-01-05T23:00:00Z,north,4\n"
   })
 }
 
 test "a backtest's plan can't have an ahead" {
+  plan = `
+    {"name": "delay", "service": "deliveries", "series": "delay_minutes", "key": "depot",
+     "id": "parcel", "look_back": "7d", "ahead": "6h", "split": "2027-01-10", "as_of": "2027-01-20"}
+    `
   with_roster(() => {
-    write_file("plan.json", sample_plan.replace(`"7d"`, `"7d", "ahead": "6h"`))
+    write_file("plan.json", plan)
     expect_refusal(backtest_command, "plan: line 2: the name at column 37 isn't allowed here")
   })
 }
@@ -1147,13 +1026,12 @@ test "a backtest's plan can't have an ahead" {
 fn with_depots(count: Int, story: fn()) {
   var asked = "at,depot\n"
   for number in 0..count {
-    entry = Entry { id: "a", happened_at: january(1), recorded_at: january(1), value: F64(number) }
-    Peers.append(Logged { service: :depots, series: "backlog", key: "k{number}", entry })
+    log_record(:backlog, "a", january(1), january(1), F64(number), depot: "k{number}")
     asked.add("2027-01-01,k{number}\n")
   }
 
   with_services(() => {
-    write_backlog_column("latest", "1d")
+    write_columns([ColumnJson { ..backlog, max_age: "1d" }])
     write_file("examples.csv", asked)
     write_file("table.csv", "an earlier table")
     story()

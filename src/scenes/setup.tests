@@ -1,0 +1,120 @@
+// What the scenes share: putting records in the fake services' logs, writing the command's inputs,
+// and reading back what it saved.
+import json
+import server/scenarios { Peers, read_file, run_command, write_file }
+import ../columns { Service }
+import ../fake_services { Entry, FakeServices, Logged }
+
+with Peers = FakeServices.new()
+
+pub const command = "examples.csv columns.json --out table.csv"
+pub const backtest_command = "{command} --backtest plan.json --outcomes outcomes.csv"
+
+pub fn january(day: Int, time: Str = "00:00:00") -> Text { "2027-01-{day.zero_pad(2)}T{time}Z" }
+
+pub table Series | service: Service {
+  backlog        | :depots
+  staff          | :depots
+  delay_minutes  | :deliveries
+}
+
+pub fn log_record(
+  series: Series,
+  id: Str,
+  happened: Str,
+  recorded: Str,
+  value: F64?,
+  depot: Str = "north",
+) {
+  entry = Entry { id, happened_at: happened, recorded_at: recorded, value }
+  Peers.append(Logged { service: series.service, series: series.name, key: depot, entry })
+}
+
+// A column whose key is the example's depot.
+pub data ColumnJson {
+  name: Text,
+  series: Series,
+  summary: Text = "latest",
+  max_age: Text,
+  ahead: Text? = none,  // as JSON, so that it can be null or a number. With none, it's left out.
+}
+
+pub const backlog = ColumnJson { name: "backlog", series: :backlog, max_age: "4h" }
+
+pub const delay_7d = ColumnJson {
+  name: "delay_7d",
+  series: :delay_minutes,
+  summary: "average",
+  max_age: "7d",
+}
+
+fn ColumnJson.text(self) -> Text {
+  written = json.object()
+    .put("name", @name)
+    .put("service", @series.service.name)
+    .put("series", @series.name)
+    .put("key", "depot")
+    .put("summary", @summary)
+    .put("max_age", @max_age)
+  if @ahead is some(ahead) { written.raw("ahead", ahead).finish() } else { written.finish() }
+}
+
+pub fn write_columns(wanted: [ColumnJson]) {
+  write_file("columns.json", "[{wanted.map(column => column.text()).join(",\n")}]")
+}
+
+// The plan for a backtest of each parcel's delay.
+pub data PlanJson {
+  name: Text = "delay",
+  id: Text = "parcel",
+  look_back: Text = "7d",
+  split: Text = "2027-01-10",
+  as_of: Text = "2027-01-20",
+}
+
+pub fn PlanJson.text(self) -> Text {
+  json.object()
+    .put("name", @name)
+    .put("service", "deliveries")
+    .put("series", "delay_minutes")
+    .put("key", "depot")
+    .put("id", @id)
+    .put("look_back", @look_back)
+    .put("split", @split)
+    .put("as_of", @as_of)
+    .finish()
+}
+
+pub fn write_plan(plan: PlanJson) { write_file("plan.json", plan.text()) }
+
+// Writes an example for the north depot at each of these moments.
+pub fn write_moments(moments: [Text]) {
+  write_file("examples.csv", "at,depot\n" + moments.map(at => "{at},north\n").join(""))
+}
+
+pub fn write_parcels(lines: [Text]) {
+  write_file("examples.csv", "parcel,at,depot\n" + lines.join("\n"))
+}
+
+// Returns what each row of a saved file has after its example's own fields.
+fn added_fields(file: Str, own_fields: Int) -> List<Text> {
+  saved = read_file(file) else panic("the file was saved")
+  saved.lines()[1..].map(line => line.split(',').list()[own_fields..].join(","))
+}
+
+// Returns north's cell at each of these moments, and the column's line of counts.
+pub fn cells_at(moments: [Text], column: ColumnJson) -> (List<Text>, Text) {
+  write_columns([column])
+  write_moments(moments)
+  ran = run_command(command)
+  expect ran.exit_code == 0
+  (added_fields("table.csv", own_fields: 2), ran.stdout.lines()[1])
+}
+
+// Returns each of these parcels' set, state and value, and all that was printed.
+pub fn backtest_of(lines: [Text]) -> (List<Text>, Text) {
+  write_parcels(lines)
+  ran = run_command(backtest_command)
+  expect ran.exit_code == 0
+  (added_fields("outcomes.csv", own_fields: 3), ran.stdout)
+}
