@@ -1,5 +1,4 @@
 // These tests run the real main against two fake services, on a simulated disk and network.
-import sim
 import tasks
 import time
 import unix
@@ -7,59 +6,23 @@ import server/scenarios {
   CommandResult, Peers, check_all_or_nothing, check_concurrent, checkpoint, main_host, peer_address,
   read_file, remove_file, run_command, set_disk_fault, set_peer, start_command, wait, write_file,
 }
-import ./fake_services { Entry, FakeServices, Logged, RateLimit }
+import ./fake_services { FakeServices, RateLimit }
 import ./helpers { hour }
-import ./model {
-  Definition, Depot, Event, FactId, Heading, Hour, Nudge, Question, Series, Time, Trial,
-}
 import ./scenes/setup {
   ColumnJson, PlanJson, backlog, backtest_command, backtest_of, cells_at, command, delay_7d,
-  january, log_record, write_columns, write_moments, write_parcels, write_plan,
+  expect_refusal, has_earlier_files, january, log_record, sample_columns, sample_table,
+  with_backtest, with_sample, write_columns, write_moments, write_parcels, write_plan,
 }
 
 with scenarios
 with Peers = FakeServices.new()
 
-const sample_columns: List<ColumnJson> = [backlog, ColumnJson { ..delay_7d, name: "delay" }]
-
-const sample_examples = """
-  at,depot
-  1970-01-01T20:00:00Z,north
-  1970-01-01T03:00:00Z,north
-  1970-01-01T05:00:00Z,north
-  1970-01-01T05:00:00Z,south
-
-  """
-
-const sample_table = """
-  at,depot,backlog,delay
-  1970-01-01T20:00:00Z,north,,40
-  1970-01-01T03:00:00Z,north,40,10
-  1970-01-01T05:00:00Z,north,45,15
-  1970-01-01T05:00:00Z,south,,
-
-  """
-
-fn with_services(story: fn()) {
+pub fn with_services(story: fn()) {
   variables: [Str] = [
     "DEPOTS_URL={peer_address("depots")}",
     "DELIVERIES_URL={peer_address("deliveries")}",
   ]
   scenarios.run(main, autostart: false, settings: variables, story)
-}
-
-fn with_sample(story: fn()) {
-  log_record(:backlog, "b", "{hour(2)}", "{hour(2)}", 40.0)
-  log_record(:backlog, "b", "{hour(2)}", "{hour(4)}", 45.0)
-  log_record(:delay_minutes, "x", "{hour(1)}", "{hour(1)}", 10.0)
-  log_record(:delay_minutes, "y", "{hour(2)}", "{hour(5)}", 20.0)
-  log_record(:delay_minutes, "z", "{hour(1)}", "{hour(9)}", 90.0)
-  with_services(() => {
-    write_file("examples.csv", sample_examples)
-    write_columns(sample_columns)
-    write_file("table.csv", "an earlier table")
-    story()
-  })
 }
 
 test "it saves the table and prints the counts" {
@@ -279,156 +242,6 @@ test "close ranges share calls and a long gap is skipped, wherever the pages end
   check_paging(hourly, [2, 4, 6, 8, 10, 12, 85, 87, 89, 91, 93, 95], page_size: each(1..=14))
 }
 
-// Gives these events to the services, and returns them in the order that they were recorded.
-fn serve(events: [Event]) -> List<Event> {
-  log = model.in_log_order(events)
-  for event in log {
-    Peers.append(Logged {
-      service: if event.is_delivery { :deliveries } else { :depots },
-      series: event.series.name,
-      key: event.depot.key,
-      entry: Entry {
-        id: event.id.name,
-        happened_at: event.happened.written(),
-        recorded_at: event.recorded.written(),
-        value: event.amount.map(amount => F64(amount)),
-      },
-    })
-  }
-
-  log
-}
-
-// Runs the command on all of the questions, and then on the last one alone.
-fn compare_with_model(events: [Event], questions: [Question], wanted: [Definition]) {
-  log = serve(events)
-  with_services(() => {
-    write_file("columns.json", model.columns_text(wanted))
-    for asked in [questions, questions.last_items(1)] {
-      write_file("examples.csv", model.examples_text(asked))
-      expect run_command(command)
-        == CommandResult { exit_code: 0, stdout: model.counts_text(log, asked, wanted) }
-      expect read_file("table.csv") == model.table_text(log, asked, wanted)
-    }
-  })
-}
-
-// Each summary has one of the ages and aheads, and reads each series of each service by each
-// heading.
-fn every_column(ages: [Hour; 4], aheads: [Hour?; 4]) -> List<Definition> {
-  var wanted = List<Definition>()
-  for index, summary in ["latest", "average", "minimum", "maximum"] {
-    for is_delivery in [false, true] {
-      for series in Series.all {
-        for heading in Heading.all {
-          wanted.push(Definition {
-            is_delivery,
-            series,
-            heading,
-            summary,
-            max_age: ages[index],
-            ahead: aheads[index],
-          })
-        }
-      }
-    }
-  }
-
-  wanted
-}
-
-// Puts all of these events in north's load, and on the hour.
-fn crowded(events: [Event]) -> List<Event> {
-  events.map(event => Event {
-    ..event,
-    is_delivery: false,
-    series: :load,
-    depot: :north,
-    happened: Time { hour: event.happened.hour },
-    recorded: Time { hour: event.recorded.hour },
-  })
-}
-
-test "together or alone, examples get the rows that a plain model gives" (
-  events: List<Event>,
-  questions: List<Question>,
-  ages: [Hour; 4],
-  aheads: [Hour?; 4],
-) {
-  compare_with_model(events, questions, every_column(ages, [none; 4]) + every_column(ages, aheads))
-}
-
-test "the model agrees on a single crowded log, where ties and corrections are common" (
-  events: List<Event>,
-  moments: List<Time>,
-  ages: [Hour; 4],
-  aheads: [Hour?; 4],
-) {
-  questions = moments.map(at => Question { depot: :north, destination: :unnamed, at })
-  wanted = every_column(ages, [none; 4]) + every_column(ages, aheads)
-  compare_with_model(crowded(events), questions, wanted)
-}
-
-test "the model agrees on a record within a microsecond of either end of a window" {
-  // The windows run from about hour 2 to about hour 5.
-  happened = Time { hour: each(2, 5), nudge: each(Nudge.all), zone: :east }
-  recorded = Time { hour: each(2, 5), nudge: each(Nudge.all), zone: :west }
-  fact = Event {
-    is_delivery: false,
-    series: :load,
-    depot: :north,
-    id: :a,
-    happened,
-    recorded,
-    amount: 1,
-  }
-
-  // In the south, the same record corrects one from the middle of the window.
-  correction = Event { ..fact, depot: :south }
-  original = Event {
-    ..correction,
-    happened: Time { hour: 3 },
-    recorded: Time { hour: 3 },
-    amount: 2,
-  }
-
-  compare_with_model(
-    [fact, correction, original],
-    Nudge.all.reversed()
-      .map(nudge => Question { depot: :north, destination: :south, at: Time { hour: 5, nudge } }),
-    Heading.all.map(heading => Definition {
-      is_delivery: false,
-      series: :load,
-      heading,
-      summary: "latest",
-      max_age: 3,
-    }),
-  )
-}
-
-test "the model agrees on a record within a microsecond of max_age, a row's moment or its target" {
-  // For a row at about hour 5, those are at about hours 2, 5 and 7.
-  happened = Time { hour: each(2, 7), nudge: each(Nudge.all), zone: :east }
-  recorded = Time { hour: each(2, 5), nudge: each(Nudge.all), zone: :west }
-  fact = Event {
-    is_delivery: false,
-    series: :load,
-    depot: :north,
-    id: :a,
-    happened,
-    recorded,
-    amount: 1,
-  }
-
-  compare_with_model(
-    [fact],
-    Nudge.all.reversed()
-      .map(nudge => Question { depot: :north, destination: :south, at: Time { hour: 5, nudge } }),
-    // The second column has a window of one moment, and the third has none.
-    [5, 2, 1].map(max_age => Definition { ..north_load, max_age: Hour(max_age), ahead: 2 }),
-  )
-}
-
 test "a row in a leap second doesn't get what was recorded after it" {
   log_record(:backlog, "a", "2016-12-31T23:00:00Z", "2017-01-01T00:00:00.2Z", 7.0)
   with_services(() => {
@@ -476,21 +289,6 @@ test "however two times are written, a row has a record just if it surely came f
     expect run_command(command).exit_code == 0
     expect read_file("table.csv") == expected
   })
-}
-
-fn with_backtest(story: fn()) {
-  with_services(() => {
-    write_parcels(["a,2027-01-04,north"])
-    write_columns([delay_7d])
-    write_plan(PlanJson {})
-    write_file("table.csv", "an earlier table")
-    write_file("outcomes.csv", "earlier outcomes")
-    story()
-  })
-}
-
-fn has_earlier_files() -> Bool {
-  read_file("table.csv") == "an earlier table" and read_file("outcomes.csv") == "earlier outcomes"
 }
 
 test "a backtest saves each outcome as of its cutoff, and leaves the table as it would be" {
@@ -573,13 +371,6 @@ test "an outcome needs a key and an id, and uses neither another log nor what a 
     ]).0 == ["train,missing,", "train,missing,", "train,pending,", "test,pending,"]
     expect read_file("table.csv") is some(saved) and saved.ends_with("\na,2027-01-25,north,3\n")
   })
-}
-
-fn expect_refusal(arguments: Str, message: Str) {
-  since = checkpoint()
-  ran = run_command(arguments)
-  expect ran.exit_code == 2 and ran.stdout == "" and ran.stderr.contains(message)
-  expect since.outgoing_calls("GET").is_empty() and has_earlier_files()
 }
 
 test "a plan that's bad, or doesn't suit the table, is refused before any call" {
@@ -733,93 +524,6 @@ test "whenever a backtest is told to stop, it does so at once or saves both file
       expect running.wait_for_exit(1m) is not none and has_files_of("a")
     }
   })
-}
-
-// Runs a backtest of all the questions and columns, and then of the last question alone with none.
-fn compare_backtest(events: [Event], questions: [Question], wanted: [Definition], asked: Trial) {
-  log = serve(events)
-  with_services(() => {
-    write_file("plan.json", model.plan_text(asked))
-    for (given, named) in [(questions, wanted), (questions.last_items(1), wanted[..0])] {
-      write_file("columns.json", model.columns_text(named))
-      write_file("examples.csv", model.examples_text(given))
-      stdout =
-        "{model.counts_text(log, given, named)}\n{model.outcome_counts_text(log, given, asked)}"
-      expect run_command(backtest_command) == CommandResult { stdout }
-      expect read_file("table.csv") == model.table_text(log, given, named)
-      expect read_file("outcomes.csv") == model.outcomes_text(log, given, asked)
-    }
-  })
-}
-
-test "a backtest gives the outcomes that the model does, and the table that it gives without one" (
-  events: List<Event>,
-  questions: List<Question>,
-  ages: [Hour; 4],
-  aheads: [Hour?; 4],
-  asked: Trial,
-) {
-  compare_backtest(events, questions, every_column(ages, aheads), asked)
-}
-
-const north_load = Definition {
-  is_delivery: false,
-  series: :load,
-  heading: :depot,
-  summary: "latest",
-  max_age: 1,
-}
-
-fn north_load_backtest(look_back: Hour, times: [Time; 2]) -> Trial {
-  Trial { is_delivery: false, series: :load, heading: :depot, look_back, times }
-}
-
-// Asks about every parcel of the north depot, at each of these moments.
-fn north_parcels(moments: [Time]) -> List<Question> {
-  moments.flat_map(at => FactId.all.map(parcel => Question {
-    depot: :north,
-    destination: :south,
-    at,
-    parcel,
-  }))
-}
-
-test "the model agrees on the outcomes in a single crowded log, which a column reads too" (
-  events: List<Event>,
-  look_back: Hour,
-  cutoffs: [Hour; 2],
-) {
-  asked = north_load_backtest(look_back, [Time { hour: cutoffs[0] }, Time { hour: cutoffs[1] }])
-  hourly = List.filled_by(10, at => Time { hour: at })
-  compare_backtest(crowded(events), north_parcels(hourly), [north_load], asked)
-}
-
-test "the model agrees on a record within a microsecond of look_back, an example or a cutoff" {
-  // For an example at about hour 3, those are at about hours 1, 3 and 5. Others are at the split.
-  at = each(1, 3, 5)
-  near = Time { hour: at, nudge: each(Nudge.all), zone: :east }
-  on_time = Event {
-    is_delivery: false,
-    series: :load,
-    depot: :north,
-    id: :a,
-    happened: near,
-    recorded: near,
-    amount: 1,
-  }
-
-  events = [
-    on_time,
-    Event { ..on_time, id: :b, recorded: Time { hour: 2 } },
-    Event { ..on_time, id: :c, happened: Time { hour: 4 } },
-  ]
-
-  cutoff = Time { hour: 5, nudge: each(Nudge.all), zone: :west }
-  moments = Nudge.all.flat_map(nudge => [Time { hour: 3, nudge }, Time { hour: 5, nudge }])
-  compare_backtest(events, north_parcels(moments), [north_load], north_load_backtest(2, [
-    cutoff,
-    cutoff,
-  ]))
 }
 
 test "a log that a column and a backtest both read takes no more calls than its ranges allow" (

@@ -1,10 +1,13 @@
 // What the scenes share: putting records in the fake services' logs, writing the command's inputs,
 // and reading back what it saved.
 import json
-import server/scenarios { Peers, read_file, run_command, write_file }
+import server/scenarios { Peers, checkpoint, read_file, run_command, write_file }
 import ../columns { Service }
 import ../fake_services { Entry, FakeServices, Logged }
+import ../helpers { hour }
+import ../main { with_services }
 
+with scenarios
 with Peers = FakeServices.new()
 
 pub const command = "examples.csv columns.json --out table.csv"
@@ -117,4 +120,63 @@ pub fn backtest_of(lines: [Text]) -> (List<Text>, Text) {
   ran = run_command(backtest_command)
   expect ran.exit_code == 0
   (added_fields("outcomes.csv", own_fields: 3), ran.stdout)
+}
+
+pub const sample_columns: List<ColumnJson> = [backlog, ColumnJson { ..delay_7d, name: "delay" }]
+
+const sample_examples = """
+  at,depot
+  1970-01-01T20:00:00Z,north
+  1970-01-01T03:00:00Z,north
+  1970-01-01T05:00:00Z,north
+  1970-01-01T05:00:00Z,south
+
+  """
+
+pub const sample_table = """
+  at,depot,backlog,delay
+  1970-01-01T20:00:00Z,north,,40
+  1970-01-01T03:00:00Z,north,40,10
+  1970-01-01T05:00:00Z,north,45,15
+  1970-01-01T05:00:00Z,south,,
+
+  """
+
+// Runs the story with the sample's logs and inputs, and an earlier table.
+pub fn with_sample(story: fn()) {
+  log_record(:backlog, "b", "{hour(2)}", "{hour(2)}", 40.0)
+  log_record(:backlog, "b", "{hour(2)}", "{hour(4)}", 45.0)
+  log_record(:delay_minutes, "x", "{hour(1)}", "{hour(1)}", 10.0)
+  log_record(:delay_minutes, "y", "{hour(2)}", "{hour(5)}", 20.0)
+  log_record(:delay_minutes, "z", "{hour(1)}", "{hour(9)}", 90.0)
+  with_services(() => {
+    write_file("examples.csv", sample_examples)
+    write_columns(sample_columns)
+    write_file("table.csv", "an earlier table")
+    story()
+  })
+}
+
+// Runs the story with the inputs for a backtest of one parcel, and both earlier outputs.
+pub fn with_backtest(story: fn()) {
+  with_services(() => {
+    write_parcels(["a,2027-01-04,north"])
+    write_columns([delay_7d])
+    write_plan(PlanJson {})
+    write_file("table.csv", "an earlier table")
+    write_file("outcomes.csv", "earlier outcomes")
+    story()
+  })
+}
+
+pub fn has_earlier_files() -> Bool {
+  read_file("table.csv") == "an earlier table" and read_file("outcomes.csv") == "earlier outcomes"
+}
+
+// Expects the arguments to be refused as bad input, before any call or save.
+pub fn expect_refusal(arguments: Str, message: Str) {
+  since = checkpoint()
+  ran = run_command(arguments)
+  expect ran.exit_code == 2 and ran.stdout == "" and ran.stderr.contains(message)
+  expect since.outgoing_calls("GET").is_empty() and has_earlier_files()
 }
