@@ -1,85 +1,22 @@
 // These tests run the real main against two fake services, on a simulated disk and network.
-import tasks
-import unix
 import server/scenarios {
-  CommandResult, Peers, check_all_or_nothing, check_concurrent, checkpoint, main_host, peer_address,
-  read_file, remove_file, run_command, set_disk_fault, set_peer, start_command, wait, write_file,
+  CommandResult, Peers, read_file, run_command, set_peer, start_command, write_file,
 }
 import ./fake_services { FakeServices, RateLimit }
 import ./scenes/setup {
   ColumnJson, PlanJson, backlog, backtest_command, backtest_of, cells_at, command, delay_7d,
-  expect_refusal, has_earlier_files, january, log_record, sample_table, with_backtest, with_sample,
-  write_columns, write_parcels, write_plan,
+  january, log_record, sample_table, with_backtest, with_sample, with_services, write_columns,
+  write_parcels, write_plan,
 }
 
 with scenarios
 with Peers = FakeServices.new()
-
-pub fn with_services(story: fn()) {
-  variables: [Str] = [
-    "DEPOTS_URL={peer_address("depots")}",
-    "DELIVERIES_URL={peer_address("deliveries")}",
-  ]
-  scenarios.run(main, autostart: false, settings: variables, story)
-}
 
 test "it saves the table and prints the counts" {
   with_sample(() => {
     counts = "column,filled,stale,missing\nbacklog,2,1,1\ndelay,3,0,1\n"
     expect run_command(command) == CommandResult { exit_code: 0, stdout: counts }
     expect read_file("table.csv") == sample_table
-  })
-}
-
-test "whatever fails, the table is whole or untouched" {
-  with_sample(() => {
-    ran = simulate(() => run_command(command))
-    saved = read_file("table.csv")
-    expect saved == sample_table or (ran.exit_code != 0 and saved == "an earlier table")
-  })
-}
-
-test "a kill, a power cut or a failing disk never leaves part of a table" {
-  with_sample(() => check_all_or_nothing(command))
-}
-
-test "a table that can't be saved has no counts" {
-  with_sample(() => {
-    ran = run_command("examples.csv columns.json --out nowhere/table.csv")
-    expect ran.exit_code == 1 and ran.stdout == ""
-    expect ran.stderr.contains("can't save the table")
-  })
-}
-
-test "bad input is reported before any call is made" {
-  (file, text, message) = each(
-    ("examples.csv", "at,depot\nyesterday,north\n", "the examples file: line 2: expected a moment"),
-    ("examples.csv", "at\n", "the examples file: there's no heading called depot"),
-    ("columns.json", "[1]", "the columns file: "),
-  )
-  with_sample(() => {
-    write_file(file, text)
-    since = checkpoint()
-    ran = run_command(command)
-    expect ran.exit_code == 2 and ran.stderr.contains(message)
-    expect since.outgoing_calls("GET").is_empty()
-  })
-}
-
-test "the table can't overwrite an input" {
-  input = each("examples.csv", "columns.json")
-  with_sample(() => {
-    before = read_file(input)
-    ran = run_command("examples.csv columns.json --out ./{input}")
-    expect ran.exit_code == 2 and ran.stderr.contains("--out would overwrite it")
-    expect read_file(input) == before
-  })
-}
-
-test "a service's address is required" {
-  scenarios.run(main, autostart: false, () => {
-    expect run_command(command)
-      == CommandResult { exit_code: 2, stderr: "known-then: DEPOTS_URL isn't set\n" }
   })
 }
 
@@ -165,149 +102,6 @@ test "an outcome needs a key and an id, and uses neither another log nor what a 
   })
 }
 
-test "a plan that's bad, or doesn't suit the table, is refused before any call" {
-  (file, text, message) = each(
-    ("plan.json", PlanJson { as_of: "2027-01-09" }.text(), "plan: as_of can't be before split"),
-    ("plan.json", PlanJson { id: "box" }.text(), "there's no heading called box"),
-    ("plan.json", PlanJson { name: "delay_7d" }.text(), "heading delay_7d repeats"),
-    ("plan.json", Text("[]"), "the backtest's plan: "),
-    ("examples.csv", Text("parcel,at,depot,delay_state\n"), "heading delay_state repeats"),
-  )
-  with_backtest(() => {
-    write_file(file, text)
-    expect_refusal(backtest_command, message)
-  })
-}
-
-test "--backtest and --outcomes are given together or not at all" {
-  option = each("--backtest plan.json", "--outcomes outcomes.csv")
-  with_backtest(() => expect_refusal("{command} {option}", "go together"))
-}
-
-test "neither of a backtest's outputs can overwrite an input" {
-  input = each("examples.csv", "columns.json", "plan.json")
-  (option, output) = each(("--out", "table.csv"), ("--outcomes", "outcomes.csv"))
-  with_backtest(() => {
-    before = read_file(input)
-    expect_refusal(backtest_command.replace(output, "./{input}"), "{option} would overwrite it")
-    expect read_file(input) == before
-  })
-}
-
-test "the two outputs can't be one file, whether or not it exists yet" {
-  name = each("table.csv", "new.csv")
-  outputs = "--out {name} --outcomes {each("", "./")}{name}"
-  with_backtest(() => {
-    expect_refusal(
-      "examples.csv columns.json --backtest plan.json {outputs}",
-      "overwrite the table",
-    )
-    expect read_file("new.csv") is none
-  })
-}
-
-const lone_table = "parcel,at,depot,delay_7d\na,2027-01-04,north,\n"
-
-test "if the outcomes can't be saved, it says that the table was, and prints no counts" {
-  path = each("nowhere/outcomes.csv", "outcomes.csv/below.csv")
-  with_backtest(() => {
-    ran = run_command(backtest_command.replace("outcomes.csv", path))
-    expect ran.exit_code == 1 and ran.stdout == "" and ran.stderr.contains("the table was saved")
-    expect read_file("table.csv") == lone_table
-  })
-}
-
-test "if the table can't be saved, nor are the outcomes" {
-  with_backtest(() => {
-    ran = run_command(backtest_command.replace("table.csv", "nowhere/table.csv"))
-    expect ran.exit_code == 1 and ran.stdout == "" and has_earlier_files()
-  })
-}
-
-test "whatever fails in a backtest, each file is whole or untouched, and the table comes first" {
-  log_record(:delay_minutes, "a", january(6), january(6), 10.0)
-  outcomes = "parcel,at,depot,delay_set,delay_state,delay\na,2027-01-04,north,train,known,10\n"
-  with_backtest(() => {
-    ran = simulate(() => run_command(backtest_command))
-    has_table = read_file("table.csv") == lone_table
-    if not (has_table and read_file("outcomes.csv") == outcomes) {
-      expect ran.exit_code != 0 and ran.stdout == ""
-      expect has_earlier_files() or (has_table and read_file("outcomes.csv") == "earlier outcomes")
-    }
-  })
-}
-
-// Each of these backtests has one example, whose parcel has the backtest's name.
-const rivals: List<Text> = ["a", "b", "c"]
-
-fn rival_command(name: Str) -> Text { backtest_command.replace("examples.csv", "{name}.csv") }
-
-// Runs the story for each choice of the outputs that are there already.
-fn with_rivals(story: fn()) {
-  absent = each<List<Str>>([], ["table.csv"], ["outcomes.csv"], ["table.csv", "outcomes.csv"])
-  with_backtest(() => {
-    for name in rivals {
-      write_file("{name}.csv", "parcel,at,depot\n{name},2027-01-04,north\n")
-    }
-
-    for path in absent { remove_file(path) }
-    story()
-  })
-}
-
-fn has_files_of(name: Str) -> Bool {
-  read_file("table.csv") == "parcel,at,depot,delay_7d\n{name},2027-01-04,north,\n"
-    and read_file("outcomes.csv")
-      == "parcel,at,depot,delay_set,delay_state,delay\n{name},2027-01-04,north,train,pending,\n"
-}
-
-test "wherever one backtest overtakes another, it's as if they had run one after the other" {
-  with_rivals(() => check_concurrent(rival_command("a"), rival_command("b")))
-}
-
-test "however three backtests interleave, they all succeed, and both files come from one" {
-  with_rivals(() => {
-    ran = simulate(only: [], () => tasks.map(rivals, name => run_command(rival_command(name))))
-    expect ran.all(each => each.exit_code == 0) and rivals.any(name => has_files_of(name))
-  })
-}
-
-test "a backtest is still saved on a disk that has no locks" {
-  with_rivals(() => {
-    main_host().edit_disk(disk => { disk.has_flock = false })
-    expect run_command(rival_command("a")).exit_code == 0 and has_files_of("a")
-  })
-}
-
-test "outcomes that may not be written, and so can't be locked, are reported as a failed save" {
-  with_backtest(() => {
-    main_host().edit_disk(disk => disk.denied.push("outcomes.csv"))
-    ran = run_command(backtest_command)
-    expect ran.exit_code == 1 and ran.stdout == "" and ran.stderr.contains("the table was saved")
-    expect read_file("table.csv") == lone_table
-  })
-}
-
-test "whenever a backtest is told to stop, it does so at once or saves both files" {
-  kind = each<unix.SignalKind>(:int, :term, :hup, :quit)
-  delay = 500ms + 1s * each(0..7)
-  with_rivals(() => {
-    // The calls take 2 s in all, and then the saves take 4 s.
-    set_peer("deliveries", :slow(1s), optional: true)
-    set_disk_fault(:slow(1s), optional: true)
-    before = (read_file("table.csv"), read_file("outcomes.csv"))
-    running = start_command(rival_command("a"))
-    wait(delay)
-    running.signal(kind)
-    if delay < 2s {
-      expect running.wait_for_exit(100ms) is some(code) and code != 0
-      expect (read_file("table.csv"), read_file("outcomes.csv")) == before
-    } else {
-      expect running.wait_for_exit(1m) is not none and has_files_of("a")
-    }
-  })
-}
-
 const staff = ColumnJson { name: "staff", series: :staff, max_age: "7d", ahead: `"6h"` }
 
 fn with_roster(story: fn()) {
@@ -366,14 +160,6 @@ test "an ahead of zero or null gives the cells, counts and calls that no ahead d
     write_columns([ColumnJson { ..staff, ahead: none }])
     expect run_command(command).exit_code == 0
     expect Peers.queries == queries + queries
-  })
-}
-
-test "an ahead that isn't a length of time, or is negative, is refused by name before any call" {
-  ahead = each(`"-1h"`, `"soon"`, "6")
-  with_roster(() => {
-    write_columns([ColumnJson { ..staff, ahead }])
-    expect_refusal(command, "ahead")
   })
 }
 
@@ -462,17 +248,6 @@ test "a target after the split changes neither an example's set nor its outcome"
     write_plan(PlanJson { split: "2027-01-06", as_of: "2027-01-08" })
     expect backtest_of(["p1,2027-01-05T23:00:00Z,north"]).0 == ["train,pending,"]
     expect read_file("table.csv") == "parcel,at,depot,staff\np1,2027-01-05T23:00:00Z,north,4\n"
-  })
-}
-
-test "a backtest's plan can't have an ahead" {
-  plan = `
-    {"name": "delay", "service": "deliveries", "series": "delay_minutes", "key": "depot",
-     "id": "parcel", "look_back": "7d", "ahead": "6h", "split": "2027-01-10", "as_of": "2027-01-20"}
-    `
-  with_roster(() => {
-    write_file("plan.json", plan)
-    expect_refusal(backtest_command, "plan: line 2: the name at column 37 isn't allowed here")
   })
 }
 

@@ -1,9 +1,8 @@
 // Compares the whole command with the plain model in src/model.tests.
 import server/scenarios { CommandResult, Peers, read_file, run_command, write_file }
 import ../fake_services { Entry, FakeServices, Logged }
-import ../main { with_services }
 import ../model { Definition, Event, FactId, Heading, Hour, Nudge, Question, Series, Time, Trial }
-import ./setup { backtest_command, command }
+import ./setup { backtest_command, command, with_services }
 
 with scenarios
 with Peers = FakeServices.new()

@@ -3,11 +3,10 @@ import time
 import server/scenarios { Peers, checkpoint, read_file, run_command, set_peer, write_file }
 import ../fake_services { FakeServices }
 import ../helpers { hour }
-import ../main { with_services }
 import ./setup {
   ColumnJson, PlanJson, backlog, backtest_command, cells_at, command, delay_7d, has_earlier_files,
-  january, log_record, sample_columns, with_backtest, with_sample, write_columns, write_moments,
-  write_parcels, write_plan,
+  january, log_record, sample_columns, with_backtest, with_sample, with_services, write_columns,
+  write_moments, write_parcels, write_plan,
 }
 
 with scenarios

@@ -1,8 +1,7 @@
 // Times that the program can't hold exactly: in a leap second, or finer than a microsecond.
 import server/scenarios { Peers, read_file, run_command }
 import ../fake_services { FakeServices }
-import ../main { with_services }
-import ./setup { command, log_record, sample_columns, write_columns, write_moments }
+import ./setup { command, log_record, sample_columns, with_services, write_columns, write_moments }
 
 with scenarios
 with Peers = FakeServices.new()

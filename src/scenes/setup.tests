@@ -1,17 +1,25 @@
-// What the scenes share: putting records in the fake services' logs, writing the command's inputs,
-// and reading back what it saved.
+// What the scenes share: starting the fake services, putting records in their logs, writing the
+// command's inputs, and reading back what it saved.
 import json
-import server/scenarios { Peers, checkpoint, read_file, run_command, write_file }
+import server/scenarios { Peers, checkpoint, peer_address, read_file, run_command, write_file }
 import ../columns { Service }
 import ../fake_services { Entry, FakeServices, Logged }
 import ../helpers { hour }
-import ../main { with_services }
+import ../main
 
 with scenarios
 with Peers = FakeServices.new()
 
 pub const command = "examples.csv columns.json --out table.csv"
 pub const backtest_command = "{command} --backtest plan.json --outcomes outcomes.csv"
+
+pub fn with_services(story: fn()) {
+  variables: [Str] = [
+    "DEPOTS_URL={peer_address("depots")}",
+    "DELIVERIES_URL={peer_address("deliveries")}",
+  ]
+  scenarios.run(main.main, autostart: false, settings: variables, story)
+}
 
 pub fn january(day: Int, time: Str = "00:00:00") -> Text { "2027-01-{day.zero_pad(2)}T{time}Z" }
 
