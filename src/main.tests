@@ -1,9 +1,10 @@
-// These tests run the real main against two fake services, on a simulated disk and network.
-import server/scenarios { CommandResult, Peers, read_file, run_command, start_command, write_file }
-import ./fake_services { FakeServices, RateLimit }
+// Runs the real main against two fake services, on a simulated disk and network. Here are its two
+// main jobs, and src/scenes/ has a file for each other subject.
+import server/scenarios { CommandResult, Peers, read_file, run_command }
+import ./fake_services { FakeServices }
 import ./scenes/setup {
-  ColumnJson, backlog, backtest_command, command, delay_7d, january, log_record, sample_table,
-  with_backtest, with_sample, with_services, write_columns, write_parcels,
+  backtest_command, command, delay_7d, january, log_record, sample_table, with_backtest,
+  with_sample, write_parcels,
 }
 
 with scenarios
@@ -51,100 +52,5 @@ test "a backtest saves each outcome as of its cutoff, and leaves the table as it
 
     expect run_command(command) == CommandResult { stdout: counts }
     expect read_file("table.csv") == expected_table
-  })
-}
-
-// Depots k0, k1 and so on each have one example, and one fact whose value is their number.
-fn with_depots(count: Int, story: fn()) {
-  var asked = "at,depot\n"
-  for number in 0..count {
-    log_record(:backlog, "a", january(1), january(1), F64(number), depot: "k{number}")
-    asked.add("2027-01-01,k{number}\n")
-  }
-
-  with_services(() => {
-    write_columns([ColumnJson { ..backlog, max_age: "1d" }])
-    write_file("examples.csv", asked)
-    write_file("table.csv", "an earlier table")
-    story()
-  })
-}
-
-// Returns the exit code, if the run ends in time, and what was printed.
-fn run_within(time_limit: Duration) -> (Int?, Text) {
-  running = start_command(command)
-  (running.wait_for_exit(time_limit), running.stdout())
-}
-
-fn expect_depots_table(count: Int, time_limit: Duration) {
-  expect run_within(time_limit) == (0, "column,filled,stale,missing\nbacklog,{count},0,0\n")
-  lines = List.filled_by(count, number => "2027-01-01,k{number},{number}\n")
-  expect read_file("table.csv") == "at,depot,backlog\n" + lines.join("")
-  expect Peers.queries.size == 2 * count
-}
-
-test "a rate limit takes at most twice the time that it needs, and changes nothing else" {
-  (count, calls) = each((20, 2), (20, 1), (200, 10))
-  Peers.set_limit(RateLimit { calls })
-  needed = 1s * (2 * count / calls)
-  with_depots(count, () => expect_depots_table(count, time_limit: needed * 2))
-}
-
-type DepotCount = Int where 1 <= it <= 12
-type CallsPerSecond = Int where 1 <= it <= 4
-type ErrorCount = Int where 0 <= it <= 4
-
-table Pause | ms: Int {
-  instant   | 0
-  brief     | 30
-  long      | 1500
-  very_long | 20_000
-}
-
-table RetryAfter | seconds: Int? {
-  absent         | none
-  zero           | 0
-  a_second       | 1
-  the_most       | 160
-}
-
-test "no rate limit fails a run that would succeed without it" (
-  count: DepotCount,
-  calls: CallsPerSecond,
-  retry_after: RetryAfter,
-  delays: [Pause; 3],
-  refusal_delay: Pause,
-  errors: ErrorCount,
-) {
-  Peers.set_limit(RateLimit {
-    calls,
-    retry_after: retry_after.seconds,
-    delays_ms: delays.map(delay => delay.ms),
-    refusal_delay_ms: refusal_delay.ms,
-    errors,
-  })
-
-  with_depots(count, () => expect_depots_table(count, time_limit: 24h))
-}
-
-test "a limit that the two services share doesn't change the table" {
-  Peers.set_limit(RateLimit { calls: 1 })
-  with_sample(() => {
-    expect simulate(only: [], () => run_command(command)).exit_code == 0
-    expect read_file("table.csv") == sample_table
-  })
-}
-
-test "a service that never stops refusing every log, or just one, fails the run within a minute" {
-  limit = each(
-    RateLimit { calls: 0 },
-    RateLimit { calls: 0, refusal_delay_ms: 3000 },
-    RateLimit { calls: 1000, refused_key: "k7" },
-    RateLimit { calls: 1, refused_key: "k7" },
-  )
-  Peers.set_limit(limit)
-  with_depots(20, () => {
-    expect run_within(1m) == (3, "")
-    expect read_file("table.csv") == "an earlier table"
   })
 }
