@@ -3,8 +3,8 @@
 import server/scenarios { CommandResult, Peers, read_file, run_command }
 import ./fake_services { FakeServices }
 import ./scenes/setup {
-  backtest_command, command, delay_7d, january, log_record, sample_table, with_backtest,
-  with_sample, write_parcels,
+  backtest_command, command, january, log_record, sample_table, with_backtest, with_sample,
+  write_parcels,
 }
 
 with scenarios

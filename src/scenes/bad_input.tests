@@ -3,12 +3,20 @@ import server/scenarios { CommandResult, Peers, checkpoint, read_file, run_comma
 import ../fake_services { FakeServices }
 import ../main
 import ./setup {
-  ColumnJson, PlanJson, backtest_command, command, delay_7d, expect_refusal, with_backtest,
+  ColumnJson, PlanJson, backtest_command, command, delay_7d, has_earlier_files, with_backtest,
   with_sample, write_columns,
 }
 
 with scenarios
 with Peers = FakeServices.new()
+
+// Expects the arguments to be refused as bad input, before any call or save.
+fn expect_refusal(arguments: Str, message: Str) {
+  since = checkpoint()
+  ran = run_command(arguments)
+  expect ran.exit_code == 2 and ran.stdout == "" and ran.stderr.contains(message)
+  expect since.outgoing_calls("GET").is_empty() and has_earlier_files()
+}
 
 test "a service's address is required" {
   scenarios.run(main.main, autostart: false, () => {

@@ -210,3 +210,18 @@ test "a cursor under another name fails the run, whichever examples are asked fo
     expect read_file("table.csv") == saved
   })
 }
+
+test "a first record that can't be read fails the run, though no cell needs it" {
+  log_record(:backlog, "a", january(1), january(1), 0.5)
+  log_record(:backlog, "b", january(10), january(10), 5.0)
+  with_services(() => {
+    expect cells_at([january(10)], ColumnJson { ..backlog, name: "c", max_age: "1h" })
+      == (["5"], "c,1,0,0")
+
+    write_file("table.csv", "an earlier table")
+    Peers.rewrite_replies(`"value":0.5`, `"value":"x"`)
+    ran = run_command(command)
+    expect ran.exit_code == 3 and ran.stdout == ""
+    expect read_file("table.csv") == "an earlier table"
+  })
+}

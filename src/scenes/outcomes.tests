@@ -1,10 +1,24 @@
 // Which set, state and value a backtest gives an example.
 import server/scenarios { Peers, read_file }
 import ../fake_services { FakeServices }
-import ./setup { backtest_of, january, log_record, with_backtest }
+import ./setup {
+  ColumnJson, PlanJson, added_fields, backtest_of, january, log_record, with_backtest,
+  write_columns, write_plan,
+}
 
 with scenarios
 with Peers = FakeServices.new()
+
+// This reads the log that the outcomes are in.
+const latest_delay = ColumnJson { name: "c", series: :delay_minutes, max_age: "30d" }
+
+// Returns the cell and the outcome of a parcel on the 10th, in a backtest that's split on the 12th.
+fn cell_and_outcome(parcel: Str, column: ColumnJson, look_back: Str = "7d") -> (Text, Text) {
+  write_columns([column])
+  write_plan(PlanJson { look_back, split: "2027-01-12" })
+  (found, _) = backtest_of(["{parcel},2027-01-10,north"])
+  (added_fields("table.csv", own_fields: 3)[0], found[0])
+}
 
 test "a record from exactly the cutoff counts, as does one from exactly the example's moment" {
   log_record(:delay_minutes, "c", january(8), january(8), 9.0)
@@ -49,4 +63,38 @@ test "an outcome needs a key and an id, and uses neither another log nor what a 
     ]).0 == ["train,missing,", "train,missing,", "train,pending,", "test,pending,"]
     expect read_file("table.csv") is some(saved) and saved.ends_with("\na,2027-01-25,north,3\n")
   })
+}
+
+test "a look_back that's too short makes an early outcome known" {
+  log_record(:delay_minutes, "p", january(1), january(1), 20.0)
+  log_record(:delay_minutes, "p", january(1), january(11), 20.0)
+  with_backtest(() => {
+    expect cell_and_outcome("p", latest_delay, look_back: "7d") == ("20", "train,known,20")
+    expect cell_and_outcome("p", latest_delay, look_back: "30d") == ("20", "train,early,")
+  })
+}
+
+test "a column with an ahead can show an example its own outcome" {
+  log_record(:delay_minutes, "p", january(10, "03:00:00"), january(9), 20.0)
+  looking_ahead = ColumnJson { ..latest_delay, ahead: `"6h"` }
+  with_backtest(() => {
+    expect cell_and_outcome("p", latest_delay) == ("", "train,known,20")
+    expect cell_and_outcome("p", looking_ahead) == ("20", "train,known,20")
+  })
+}
+
+test "an id that the log never had is pending, even if it's the same number as one that it has" {
+  log_record(:delay_minutes, "007", january(11), january(11), 20.0)
+  with_backtest(() => {
+    expect cell_and_outcome("007", latest_delay) == ("", "train,known,20")
+    expect cell_and_outcome("7", latest_delay) == ("", "train,pending,")
+  })
+}
+
+test "a time that's finer than a microsecond makes an early outcome known" {
+  (time, outcome) =
+    each(("09:00:00.123456", "train,early,"), ("09:00:00.123456789", "train,known,20"))
+  at = january(4, time)
+  log_record(:delay_minutes, "p", at, at, 20.0)
+  with_backtest(() => { expect backtest_of(["p,{at},north"]).0 == [outcome] })
 }

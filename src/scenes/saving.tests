@@ -7,8 +7,8 @@ import server/scenarios {
 }
 import ../fake_services { FakeServices }
 import ./setup {
-  backtest_command, command, delay_7d, has_earlier_files, january, log_record, sample_table,
-  with_backtest, with_sample,
+  backtest_command, command, has_earlier_files, january, log_record, sample_table, with_backtest,
+  with_sample,
 }
 
 with scenarios

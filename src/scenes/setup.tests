@@ -1,7 +1,7 @@
 // What the scenes share: starting the fake services, putting records in their logs, writing the
 // command's inputs, and reading back what it saved.
 import json
-import server/scenarios { Peers, checkpoint, peer_address, read_file, run_command, write_file }
+import server/scenarios { Peers, peer_address, read_file, run_command, write_file }
 import ../columns { Service }
 import ../fake_services { Entry, FakeServices, Logged }
 import ../helpers { hour }
@@ -108,7 +108,7 @@ pub fn write_parcels(lines: [Text]) {
 }
 
 // Returns what each row of a saved file has after its example's own fields.
-fn added_fields(file: Str, own_fields: Int) -> List<Text> {
+pub fn added_fields(file: Str, own_fields: Int) -> List<Text> {
   saved = read_file(file) else panic("the file was saved")
   saved.lines()[1..].map(line => line.split(',').list()[own_fields..].join(","))
 }
@@ -179,12 +179,4 @@ pub fn with_backtest(story: fn()) {
 
 pub fn has_earlier_files() -> Bool {
   read_file("table.csv") == "an earlier table" and read_file("outcomes.csv") == "earlier outcomes"
-}
-
-// Expects the arguments to be refused as bad input, before any call or save.
-pub fn expect_refusal(arguments: Str, message: Str) {
-  since = checkpoint()
-  ran = run_command(arguments)
-  expect ran.exit_code == 2 and ran.stdout == "" and ran.stderr.contains(message)
-  expect since.outgoing_calls("GET").is_empty() and has_earlier_files()
 }
