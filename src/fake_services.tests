@@ -10,14 +10,28 @@ Entry is Json { writes_null = true }
 
 pub data Logged { service: Service, series: Text, key: Text, entry: Entry }
 
-// A limit on the calls in each second, which the two services share.
+pub type Period = each_second | any_span(Duration)
+
+// A limit on the calls in a period, which the two services share. A refused call doesn't count.
 pub data RateLimit {
   calls: Int,
+  period: Period = :each_second,
+  status: Int = 429,                             // of a refusal
   retry_after: Int? = 1,                         // in seconds
   delays_ms: List<Int> = [10, 100, 40, 70, 25],  // how long answers take, in turn
   refusal_delay_ms: Int = 0,
-  refused_key: Text? = none,  // whose calls are always refused
+  refused_key: Text? = none,  // whose calls are refused even within the limit
+  refusals: Int? = none,      // how many of that key's calls are, if not all
   errors: Int = 0,            // how many 500s each call gets besides
+}
+
+fn RateLimit.has_room(self, at: Moment, earlier_calls: [Moment]) -> Bool {
+  used = earlier_calls.count(earlier => match @period {
+    :each_second => earlier.seconds() == at.seconds()
+    :any_span(span) => at - earlier < span
+  })
+
+  used < @calls
 }
 
 pub shared type FakeServices {
@@ -27,7 +41,8 @@ pub shared type FakeServices {
   max_page_size: Int = 2,
   pub readonly queries: List<Map<Text, Text>> = [],  // of the calls that weren't refused
   limit: RateLimit? = none,
-  calls_by_second: Map<Int, Int> = Map(),
+  admitted_at: List<Moment> = [],
+  key_refusals: Int = 0,
   admitted: Map<Text, Int> = Map(),  // for each call, how many of its tries were within the limit
   retry_times: Map<Text, Moment> = Map(),  // for each log, when its last Retry-After ends
 }
@@ -68,17 +83,17 @@ fn FakeServices.refusal(edit self, request: PeerRequest) -> FakeResponse? {
   log = "{request.peer} {request.query["series"]} {request.query["key"]}"
   if @retry_times.get(log) is some(allowed) { expect request.at >= allowed }
 
-  if request.query["key"] != limit.refused_key {
-    edit calls = @calls_by_second.get_or_insert(request.at.seconds(), 0)
-    calls += 1
-    if calls <= limit.calls {
-      edit tries = @admitted.get_or_insert("{log} {request.query["limit"]}", 0)
-      tries += 1
-      return if tries <= limit.errors { FakeResponse { status: 500 } } else { none }
-    }
+  is_singled_out = request.query["key"] == limit.refused_key and @key_refusals != limit.refusals
+  if is_singled_out {
+    @key_refusals += 1
+  } else if limit.has_room(request.at, @admitted_at) {
+    @admitted_at.push(request.at)
+    edit tries = @admitted.get_or_insert("{log} {request.query["limit"]}", 0)
+    tries += 1
+    return if tries <= limit.errors { FakeResponse { status: 500 } } else { none }
   }
 
-  var refused = FakeResponse { status: 429, delay_ms: limit.refusal_delay_ms }
+  var refused = FakeResponse { status: limit.status, delay_ms: limit.refusal_delay_ms }
   if limit.retry_after is some(seconds) {
     refused.headers.push(("retry-after", "{seconds}"))
     @retry_times[log] = request.at + 1s * seconds

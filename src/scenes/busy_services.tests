@@ -36,7 +36,7 @@ fn with_depots(count: Int, story: fn()) {
   }
 
   with_services(() => {
-    write_columns([ColumnJson { ..backlog, max_age: "1d" }])
+    write_columns([ColumnJson { ..backlog, name: "c", max_age: "30d" }])
     write_file("examples.csv", asked)
     write_file("table.csv", "an earlier table")
     story()
@@ -50,10 +50,15 @@ fn run_within(time_limit: Duration) -> (Int?, Text) {
 }
 
 fn expect_depots_table(count: Int, time_limit: Duration) {
-  expect run_within(time_limit) == (0, "column,filled,stale,missing\nbacklog,{count},0,0\n")
+  expect run_within(time_limit) == (0, "column,filled,stale,missing\nc,{count},0,0\n")
   lines = List.filled_by(count, number => "2027-01-01,k{number},{number}\n")
-  expect read_file("table.csv") == "at,depot,backlog\n" + lines.join("")
+  expect read_file("table.csv") == "at,depot,c\n" + lines.join("")
   expect Peers.queries.size == 2 * count
+}
+
+fn expect_failure(time_limit: Duration) {
+  expect run_within(time_limit) == (3, "")
+  expect read_file("table.csv") == "an earlier table"
 }
 
 test "a rate limit takes at most twice the time that it needs, and changes nothing else" {
@@ -98,8 +103,34 @@ test "a service that never stops refusing every log, or just one, fails the run 
     RateLimit { calls: 1, refused_key: "k7" },
   )
   Peers.set_limit(limit)
-  with_depots(20, () => {
-    expect run_within(1m) == (3, "")
-    expect read_file("table.csv") == "an earlier table"
-  })
+  with_depots(20, () => expect_failure(time_limit: 1m))
+}
+
+const thirty_in_20s = RateLimit { calls: 30, period: :any_span(20s) }
+
+test "a limit with a long period is waited out if its Retry-After says how long that takes" {
+  Peers.set_limit(RateLimit { ..thirty_in_20s, retry_after: 20 })
+  with_depots(20, () => expect_depots_table(20, time_limit: 1m))
+}
+
+test "a limit whose period is longer than its Retry-After admits fails the run" {
+  Peers.set_limit(RateLimit { ..thirty_in_20s, retry_after: 1 })
+  with_depots(20, () => expect_failure(time_limit: 1m))
+}
+
+const k0_refused_five_times = RateLimit {
+  calls: Int.max_value(),
+  refused_key: "k0",
+  refusals: 5,
+  delays_ms: [1500],
+}
+
+test "five 429s don't fail a call while others are getting through" {
+  Peers.set_limit(k0_refused_five_times)
+  with_depots(20, () => expect_depots_table(20, time_limit: 1m))
+}
+
+test "five 503s fail a call even while others are getting through" {
+  Peers.set_limit(RateLimit { ..k0_refused_five_times, status: 503 })
+  with_depots(20, () => expect_failure(time_limit: 1m))
 }
