@@ -1,4 +1,5 @@
 // What's left on disk when a save fails, a run is stopped, or backtests share their outputs.
+import io
 import tasks
 import unix
 import server/scenarios {
@@ -15,6 +16,11 @@ with scenarios
 with Peers = FakeServices.new()
 
 const lone_table = "parcel,at,depot,delay_7d\na,2027-01-04,north,\n"
+
+const lone_counts = "column,filled,stale,missing\ndelay_7d,0,0,1\n"
+
+const lone_backtest_counts =
+  "{lone_counts}\nset,known,pending,withdrawn,early,missing\ntrain,0,1,0,0,0\ntest,0,0,0,0,0\n"
 
 // Each of these backtests has one example, whose parcel has the backtest's name.
 const rivals: List<Text> = ["a", "b", "c"]
@@ -133,5 +139,43 @@ test "whenever a backtest is told to stop, it does so at once or saves both file
     } else {
       expect running.wait_for_exit(1m) is not none and has_files_of("a")
     }
+  })
+}
+
+test "a backtest that gets SIGTERM as its table is replaced carries on as if it hadn't" {
+  with_rivals(() => {
+    set_disk_fault(:slow(1s))
+    earlier_outcomes = read_file("outcomes.csv")
+    running = start_command(rival_command("a"))
+    while read_file("table.csv") != lone_table { wait(10ms) }
+    expect read_file("outcomes.csv") == earlier_outcomes
+
+    running.signal(:term)
+    expect running.wait_for_exit(1m) == 0 and running.stdout() == lone_backtest_counts
+    expect has_files_of("a")
+  })
+}
+
+test "a lock on the earlier outcomes doesn't hold up a run with no backtest" {
+  with_backtest(() => {
+    earlier = io.open_to_write("outcomes.csv")
+    earlier.lock()
+    running = start_command(command)
+    expect running.wait_for_exit(100ms) == 0 and running.stdout() == lone_counts
+    expect read_file("table.csv") == lone_table and read_file("outcomes.csv") == "earlier outcomes"
+    earlier.unlock()
+  })
+}
+
+test "a backtest saves neither file until a lock on the earlier outcomes is released" {
+  with_backtest(() => {
+    earlier = io.open_to_write("outcomes.csv")
+    earlier.lock()
+    running = start_command(backtest_command)
+    expect running.wait_for_exit(1m) is none and has_earlier_files()
+
+    earlier.unlock()
+    expect running.wait_for_exit(10s) == 0 and running.stdout() == lone_backtest_counts
+    expect has_files_of("a")
   })
 }
