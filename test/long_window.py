@@ -1,16 +1,7 @@
 #!/usr/bin/env python3
 # Checks that `latest` takes no longer when its max_age covers the whole log than when it's an hour, on logs
 # of several shapes.
-import json
-import os
-import pathlib
-import resource
-import subprocess
-import sys
-import time
-
-sys.path.insert(0, str(pathlib.Path(__file__).resolve().parent.parent / "demo"))
-from services import serving
+from harness import MINUTE, SERIES, column, read_rows, record, run, serving, stamp, write_columns, write_examples
 
 MINUTES = 80_000
 
@@ -29,31 +20,19 @@ SHAPES = {
 }
 
 
-def stamp(minute):
-    return time.strftime("%Y-%m-%dT%H:%M:%SZ", time.gmtime(1_767_225_600 + 60 * minute))
+def make_log(shape):
+    shaped = [(at, *shape(at)) for at in range(MINUTES)]
+    return [record(fact, happened * MINUTE, at * MINUTE, value) for at, fact, happened, value in shaped]
 
 
-def record(recorded, fact, happened, value):
-    return {"id": str(fact), "happened_at": stamp(happened), "recorded_at": stamp(recorded), "value": value}
+def time_with(max_age, url):
+    write_columns([column(max_age)])
+    return run(url).user_seconds
 
 
-def run(url, max_age):
-    """Returns the program's CPU time, which a busy machine hardly changes."""
-    column = {"name": "c", "service": "depots", "series": "s", "key": "depot", "summary": "latest", "max_age": max_age}
-    pathlib.Path("columns.json").write_text(json.dumps([column]))
-    before = resource.getrusage(resource.RUSAGE_CHILDREN).ru_utime
-    subprocess.run(
-        [os.environ["PROGRAM"], "examples.csv", "columns.json", "--out", "table.csv"],
-        env={**os.environ, "DEPOTS_URL": url, "DELIVERIES_URL": url},
-        stdout=subprocess.DEVNULL,
-        check=True,
-    )
-    return resource.getrusage(resource.RUSAGE_CHILDREN).ru_utime - before
-
-
-pathlib.Path("examples.csv").write_text("at,depot\n" + "".join(f"{stamp(at)},north\n" for at in range(MINUTES)))
+write_examples([stamp(at * MINUTE), "north"] for at in range(MINUTES))
 for name, shape in SHAPES.items():
-    with serving({("s", "north"): [record(at, *shape(at)) for at in range(MINUTES)]}) as url:
-        short, long = run(url, "1h"), run(url, "1y")
-    assert ",\n" not in pathlib.Path("table.csv").read_text(), f"{name}: a cell is empty"
+    with serving({(SERIES, "north"): make_log(shape)}) as url:
+        short, long = time_with("1h", url), time_with("1y", url)
+    assert all(cell for _, _, cell in read_rows()), f"{name}: a cell is empty"
     assert long < 3 * short + 0.5, f"{name}: {short:.1f} s for an hour, and {long:.1f} s for a year"

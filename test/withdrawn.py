@@ -1,53 +1,28 @@
 #!/usr/bin/env python3
 # Checks that a long max_age costs `latest` little on logs whose facts are usually withdrawn, as open incidents are.
 import itertools
-import json
-import os
-import pathlib
 import random
-import resource
-import subprocess
-import sys
-import time
 
-sys.path.insert(0, str(pathlib.Path(__file__).resolve().parent.parent / "demo"))
-from services import serving
+from harness import MINUTE, SERIES, column, read_rows, record, run, serving, stamp, write_columns, write_examples
 
 
-def stamp(minute):
-    return time.strftime("%Y-%m-%dT%H:%M:%SZ", time.gmtime(1_798_761_600 + 60 * minute))
+def latest_at(moments, log, max_age):
+    """Each entry of the log is when it's recorded, its id, when it happened and its value. Times are in minutes.
+    Returns the cells, and the run."""
+    write_columns([column(max_age)])
+    write_examples([stamp(at * MINUTE), "north"] for at in moments)
+    served = [record(fact, happened * MINUTE, recorded * MINUTE, value) for recorded, fact, happened, value in log]
+    with serving({(SERIES, "north"): served}) as url:
+        ran = run(url, timeout=60)
+    return [cell for _, _, cell in read_rows()], ran
 
 
-def run(log, moments, max_age):
-    """Each record is when it's recorded, its id, when it happened and its value. Returns the cells, what was printed,
-    and the program's CPU time, which a busy machine hardly changes."""
-    column = {"name": "c", "service": "depots", "series": "s", "key": "depot", "summary": "latest", "max_age": max_age}
-    pathlib.Path("columns.json").write_text(json.dumps([column]))
-    pathlib.Path("examples.csv").write_text("at,depot\n" + "".join(f"{stamp(at)},north\n" for at in moments))
-    served = [
-        {"id": str(fact), "happened_at": stamp(happened), "recorded_at": stamp(recorded), "value": value}
-        for recorded, fact, happened, value in log
-    ]
-    before = resource.getrusage(resource.RUSAGE_CHILDREN).ru_utime
-    with serving({("s", "north"): served}) as url:
-        printed = subprocess.run(
-            [os.environ["PROGRAM"], "examples.csv", "columns.json", "--out", "table.csv"],
-            env={**os.environ, "DEPOTS_URL": url, "DELIVERIES_URL": url},
-            stdout=subprocess.PIPE,
-            text=True,
-            check=True,
-            timeout=60,
-        ).stdout
-    cells = [line.split(",")[2] for line in pathlib.Path("table.csv").read_text().splitlines()[1:]]
-    return cells, printed, resource.getrusage(resource.RUSAGE_CHILDREN).ru_utime - before
-
-
-log = [record for i in range(130_000) for record in [(4 * i, i, 4 * i, i % 13), (4 * i + 1, i, 4 * i, None)]]
+log = [entry for i in range(130_000) for entry in [(4 * i, i, 4 * i, i % 13), (4 * i + 1, i, 4 * i, None)]]
 moments = range(0, 500_000, 5)
-cells, printed, busy = run(log, moments, "365d")
+cells, ran = latest_at(moments, log, "365d")
 assert cells == ["" if at % 4 else str(at // 4 % 13) for at in moments]
-assert printed == "column,filled,stale,missing\nc,25000,0,75000\n"
-assert busy < 10, f"{busy:.1f} s"
+assert ran.printed == "column,filled,stale,missing\nc,25000,0,75000\n"
+assert ran.user_seconds < 10, f"{ran.user_seconds:.1f} s"
 
 # A fact is recorded each minute. These give when it happened, and when it's withdrawn.
 MINUTES = 30_000
@@ -76,11 +51,12 @@ def expected_cell(log, at):
 
 
 moments = range(MINUTES)
-_, _, plain = run([(at // 2, at, at // 2, at) for at in range(2 * MINUTES)], moments, "1y")
+plain = latest_at(moments, [(at // 2, at, at // 2, at) for at in range(2 * MINUTES)], "1y")[1].user_seconds
 for names in itertools.product(HAPPENINGS, ENDINGS, STORIES):
     happening, ending, story = HAPPENINGS[names[0]], ENDINGS[names[1]], STORIES[names[2]]
-    log = sorted((record for at in moments for record in story(at, happening(at), ending(at))), key=lambda each: each[0])
-    cells, _, busy = run(log, moments, "1y")
+    log = sorted((entry for at in moments for entry in story(at, happening(at), ending(at))), key=lambda each: each[0])
+    cells, ran = latest_at(moments, log, "1y")
+    busy = ran.user_seconds
     assert busy < 3 * plain + 0.5, f"{names}: {busy:.1f} s, and {plain:.1f} s with nothing withdrawn"
     for at in rng.sample(moments, 10):
         assert cells[at] == expected_cell(log, at), (names, at)
