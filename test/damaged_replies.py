@@ -3,20 +3,13 @@
 import concurrent.futures
 import gzip
 import json
-import os
 import pathlib
-import subprocess
-import sys
 import tempfile
-import time
 
-sys.path.insert(0, str(pathlib.Path(__file__).resolve().parent.parent / "demo"))
-from services import Handler, serving
+from harness import SERIES, answer_as_usual, column, counting, record, run, write_columns, write_examples
 
-STAMP = "2027-01-01T00:00:00Z"
-LOG = [{"id": "a", "happened_at": STAMP, "recorded_at": STAMP, "value": 7}]
-COLUMN = {"name": "c", "service": "depots", "series": "s", "key": "depot", "summary": "latest", "max_age": "1d"}
-TABLE = "at,depot,c\n2027-01-01,north,7\n"
+LOG = [record("a", 0, 0, 7)]
+TABLE = "at,depot,c\n2026-01-01,north,7\n"
 PAGE = json.dumps({"records": LOG, "next": None}).encode()
 ZIPPED = gzip.compress(PAGE)
 GZIP = "Content-Encoding: gzip\r\n"
@@ -53,52 +46,45 @@ WHOLE = {
 }
 
 
-def run(status, reply, count):
+def run_with(status, reply, count):
     """The first `count` calls get this reply. Returns the exit code, the table and the time of each call."""
-    calls = []
 
-    class Damaging(Handler):
-        def do_GET(self):
-            calls.append(time.monotonic())
-            assert self.headers["Accept-Encoding"] == "gzip"
-            if len(calls) > count:
-                return super().do_GET()
-            wait = "" if status == 200 else "Retry-After: 2\r\n"
-            self.wfile.write(f"HTTP/1.1 {status} X\r\nConnection: close\r\n{wait}{reply[0]}\r\n".encode() + reply[1])
-            self.close_connection = True
+    def answer(call, number):
+        assert call.headers["Accept-Encoding"] == "gzip"
+        if number > count:
+            return answer_as_usual(call)
+        wait = "" if status == 200 else "Retry-After: 2\r\n"
+        call.wfile.write(f"HTTP/1.1 {status} X\r\nConnection: close\r\n{wait}{reply[0]}\r\n".encode() + reply[1])
+        call.close_connection = True
 
-    with tempfile.TemporaryDirectory(dir=".") as folder, serving({("s", "north"): LOG}, Damaging) as url:
-        pathlib.Path(folder, "examples.csv").write_text("at,depot\n2027-01-01,north\n")
-        pathlib.Path(folder, "columns.json").write_text(json.dumps([COLUMN]))
-        pathlib.Path(folder, "table.csv").write_text("an earlier table")
-        code = subprocess.run(
-            [os.environ["PROGRAM"], "examples.csv", "columns.json", "--out", "table.csv"],
-            cwd=folder,
-            env={**os.environ, "DEPOTS_URL": url, "DELIVERIES_URL": url},
-            capture_output=True,
-        ).returncode
-        return code, pathlib.Path(folder, "table.csv").read_text(), calls
+    with tempfile.TemporaryDirectory(dir=".") as folder, counting({(SERIES, "north"): LOG}, answer) as (url, calls):
+        table = pathlib.Path(folder, "table.csv")
+        table.write_text("an earlier table")
+        ran = run(url, ["examples.csv", "columns.json", "--out", table], check=False)
+        return ran.code, table.read_text(), calls
 
 
 def error_is_retried(status, name):
-    code, table, calls = run(status, DAMAGED[name], 1)
+    code, table, calls = run_with(status, DAMAGED[name], 1)
     return (code, table, len(calls)) == (0, TABLE, 3) and calls[1] - calls[0] >= 2
 
 
 def lasting_error_is_not_retried(name):
-    code, table, calls = run(404, DAMAGED[name], 1)
+    code, table, calls = run_with(404, DAMAGED[name], 1)
     return (code, table, len(calls)) == (3, "an earlier table", 1)
 
 
 def damaged_page_is_refused(name):
-    return run(200, DAMAGED[name], 99)[:2] == (3, "an earlier table")
+    return run_with(200, DAMAGED[name], 99)[:2] == (3, "an earlier table")
 
 
 def whole_page_is_read(name):
-    code, table, calls = run(200, WHOLE[name], 99)
+    code, table, calls = run_with(200, WHOLE[name], 99)
     return (code, table, len(calls)) == (0, TABLE, 2)
 
 
+write_examples([["2026-01-01", "north"]])
+write_columns([column("1d")])
 checks = [(error_is_retried, status, name) for status in [408, 425, 429, 500, 502, 503] for name in DAMAGED]
 checks += [(check, name) for check in [lasting_error_is_not_retried, damaged_page_is_refused] for name in DAMAGED]
 checks += [(whole_page_is_read, name) for name in WHOLE]

@@ -1,68 +1,41 @@
 #!/usr/bin/env python3
 # Counts the calls that a short max_age takes on a year of history, and checks every row and count.
-import json
 import math
-import os
 import pathlib
 import random
-import subprocess
-import sys
-import time
 
-sys.path.insert(0, str(pathlib.Path(__file__).resolve().parent.parent / "demo"))
-from services import Handler, serving
+from harness import DAY, HOUR, MINUTE, SERIES, YEAR, answer_as_usual, column, counting, record, run, stamp
+from harness import write_columns, write_examples
 
-MINUTE, HOUR, DAY, YEAR = 60, 3600, 86400, 365 * 86400
 TABLE = pathlib.Path("table.csv")
 rng = random.Random(1)
 
-
-def stamp(seconds):
-    return time.strftime("%Y-%m-%dT%H:%M:%SZ", time.gmtime(1_767_225_600 + seconds))
-
-
-def steady_log(interval):
-    """Each record's value is the second of 2026 at which it happened and was recorded."""
-    return [
-        {"id": str(at), "happened_at": stamp(at), "recorded_at": stamp(at), "value": at}
-        for at in range(0, YEAR, interval)
-    ]
+# Each record's value is the second of 2026 at which it happened and was recorded.
+LOGS = {interval: [record(at, at, at, at) for at in range(0, YEAR, interval)] for interval in [HOUR, 2 * MINUTE]}
 
 
-LOGS = {interval: steady_log(interval) for interval in [HOUR, 2 * MINUTE]}
+def count_calls(interval, examples, max_age, page_size=1000, good_calls=math.inf):
+    """Returns the run, and how many calls it made."""
 
+    def answer(call, number):
+        if number > good_calls:
+            return call.send_error(500)
+        call.path = call.path.replace("limit=1000", f"limit={page_size}")
+        answer_as_usual(call)
 
-def run(interval, examples, max_age, page_size=1000, good_calls=math.inf):
-    """Returns the finished process, and how many calls it made."""
-    calls = []
-
-    class Counting(Handler):
-        def do_GET(self):
-            calls.append(self.path)
-            if len(calls) > good_calls:
-                return self.send_error(500)
-            self.path = self.path.replace("limit=1000", f"limit={page_size}")
-            super().do_GET()
-
-    column = {"name": "c", "service": "depots", "series": "s", "key": "depot", "summary": "latest", "max_age": max_age}
-    pathlib.Path("columns.json").write_text(json.dumps([column]))
-    pathlib.Path("examples.csv").write_text("at,depot\n" + "".join(f"{stamp(at)},{key}\n" for at, key in examples))
-    with serving({("s", key): LOGS[interval] for _, key in examples}, Counting) as url:
-        process = subprocess.run(
-            [os.environ["PROGRAM"], "examples.csv", "columns.json", "--out", TABLE],
-            env={**os.environ, "DEPOTS_URL": url, "DELIVERIES_URL": url},
-            capture_output=True,
-            text=True,
-        )
-    return process, len(calls)
+    write_columns([column(max_age)])
+    write_examples([stamp(at), key] for at, key in examples)
+    with counting({(SERIES, key): LOGS[interval] for _, key in examples}, answer) as (url, calls):
+        ran = run(url, check=False)
+    return ran, len(calls)
 
 
 def check(name, interval, examples, max_age, max_calls, page_size=1000):
-    process, calls = run(interval, examples, max_age, page_size)
+    ran, calls = count_calls(interval, examples, max_age, page_size)
     print(f"{name}: {calls} calls")
-    assert process.returncode == 0, f"{name}: {process.stderr}"
+    assert ran.code == 0, f"{name}: {ran.errors}"
     assert calls <= max_calls, f"{name}: {calls} calls, where {max_calls} are allowed"
-    assert process.stdout == f"column,filled,stale,missing\nc,{len(examples)},0,0\n", f"{name}: {process.stdout}"
+    assert ran.printed == f"column,filled,stale,missing\nc,{len(examples)},0,0\n", f"{name}: {ran.printed}"
     rows = "".join(f"{stamp(at)},{key},{at - at % interval}\n" for at, key in examples)
     assert TABLE.read_text() == "at,depot,c\n" + rows, f"{name}: the table is wrong"
 
@@ -81,5 +54,5 @@ far_apart = [(day * DAY + hour * HOUR, "north") for day in [1, 364] for hour in 
 check("January 2 and December 31", 2 * MINUTE, far_apart, "5m", max_calls=5)
 
 TABLE.write_text("an earlier table")
-process, _ = run(HOUR, noons, "90m", good_calls=2)
-assert (process.returncode, process.stdout, TABLE.read_text()) == (3, "", "an earlier table"), process
+ran, _ = count_calls(HOUR, noons, "90m", good_calls=2)
+assert (ran.code, ran.printed, TABLE.read_text()) == (3, "", "an earlier table"), ran
