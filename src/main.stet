@@ -11,7 +11,7 @@ import ./columns { Column }
 import ./examples { Example, Sheet }
 import ./history { History, is_fetched }
 import ./outcome_rows { OutcomeRow, are_right_outcomes }
-import ./outputs { save_backtest, save_table, would_overwrite }
+import ./outputs { Pair, save_backtest, save_table, would_overwrite }
 import ./plan { Plan, Source }
 import ./rows { Histories, Row, are_fetched, is_right_table }
 import ./service { pages_came_from }
@@ -153,7 +153,7 @@ claim never uses network except [service.Client.search, service.Client.first_pag
 fn run(options: Options) {
   // Nothing is written until every log has been fetched.
   claim before save_table(_, _) { Services.fetch_all returned _ }
-  claim before save_backtest(_, _, _, _) { Services.fetch_all returned _ }
+  claim before save_backtest(_) { Services.fetch_all returned _ }
   claim never uses files except [files.read, save_table, save_backtest, io.write_stdout]
 
   // What's saved as the table is the right one for the examples and columns that were read, if the
@@ -175,11 +175,11 @@ fn run(options: Options) {
   }
 
   // What's saved beside it is the right outcomes for the plan that was read.
-  claim before save_backtest(_, _, _, contents) {
+  claim before save_backtest(pair) {
     any backtests.parse returned asked {
       any examples.parse(_, _, keyed_for) returned sheet {
         any outcome_rows.outcomes_csv(headings, named, found) returned text {
-          contents == text
+          pair.outcomes_text == text
             and headings == sheet.headings
             and named == asked
             and keyed_for == asked
@@ -244,7 +244,12 @@ fn run(options: Options) {
       file = options.outcomes else panic("--backtest and --outcomes go together")
       outcomes_text = outcome_rows.outcomes_csv(sheet.headings, asked, found)
       counts.add("\n" + outcome_rows.counts_csv(found))
-      save_backtest(options.out.path(), table_text, file.path(), outcomes_text)
+      save_backtest(Pair {
+        table_file: options.out.path(),
+        table_text,
+        outcomes_file: file.path(),
+        outcomes_text,
+      })
     } else {
       save_table(options.out.path(), table_text)
     }

@@ -23,40 +23,104 @@ pub fn save_table(file: Path, text: Str) {
   io.save(file, text) catch e { fail NotSaved.no_table("{e}") }
 }
 
+// A backtest's two outputs.
+pub data Pair { table_file: Path, table_text: Text, outcomes_file: Path, outcomes_text: Text }
+
 // Backtests take turns by locking the outcomes file that's already there. A save puts a new file in
 // its place, which the next run can lock, so the outcomes have to be saved last.
-pub fn save_backtest(table_file: Path, table_text: Str, outcomes_file: Path, outcomes_text: Str) {
+pub fn save_backtest(pair: Pair) {
   // Nothing else is saved, the outcomes follow the table, and it only succeeds if both are saved.
-  claim never uses files except [files.read, wait_for_turn, save_table, save_outcomes]
-  claim before save_table(_, text) { text == table_text }
-  claim before save_outcomes(_, text, _) { text == outcomes_text and last save_table returned _ }
-  claim if succeeds { last save_outcomes returned true }
+  claim never uses files except [
+    files.read,
+    wait_for_turn,
+    save_table,
+    replace_outcomes,
+    create_outcomes,
+  ]
+  claim before save_table(_, text) { text == pair.table_text }
+  claim before replace_outcomes(_, text) {
+    text == pair.outcomes_text and last save_table returned _
+  }
 
-  // What keeps this run from locking the outcomes is met again, and reported, when it saves them.
-  var turn = wait_for_turn(outcomes_file) catch _ { Turn.no_file }
-  sockets.ignore_signals(
-    [:int, :term, :hup, :quit],
-    () => loop {
-      save_table(table_file, table_text)
-      {
-        // On a disk that ignores case, two new names are only found to be one once the file exists.
-        check_differ(table_file, outcomes_file)
-        if save_outcomes(outcomes_file, outcomes_text, turn) { return }
+  claim before create_outcomes(_, text) {
+    text == pair.outcomes_text and last save_table returned _
+  }
 
-        // Another run made the file first. Either table may be the later, so save both again.
-        turn = wait_for_turn(outcomes_file)
-        if turn is :no_file { fail io.error(outcomes_file, :changed) }
-      } catch e {
-        fail NotSaved.no_outcomes("{e}")
-      }
-    },
-  )
+  claim if succeeds {
+    last replace_outcomes returned _ or last create_outcomes returned :created
+  }
+
+  turn = wait_for_turn(pair.outcomes_file) catch _ { Turn.lock_failed }
+  sockets.ignore_signals([:int, :term, :hup, :quit], () => match turn {
+    :locked(_) | :unlockable => save_in_turn(pair)
+    // What kept this run from locking the outcomes is met again, and reported, after the table.
+    :no_file | :lock_failed => save_without_turn(pair)
+  })
+}
+
+fn save_in_turn(pair: Pair) {
+  save_first_half(pair)
+  replace_outcomes(pair.outcomes_file, pair.outcomes_text) catch e {
+    fail NotSaved.no_outcomes("{e}")
+  }
+}
+
+// A run that has no turn may create the outcomes, but not replace them.
+fn save_without_turn(pair: Pair) {
+  save_first_half(pair)
+  creation = create_outcomes(pair.outcomes_file, pair.outcomes_text) catch e {
+    fail NotSaved.no_outcomes("{e}")
+  }
+
+  if creation is :created { return }
+
+  // If another run made the file first, either table may be the later, so save both again.
+  _turn = wait_for_late_turn(pair.outcomes_file) catch e { fail NotSaved.no_outcomes("{e}") }
+  save_in_turn(pair)
+}
+
+// Saves the table, and checks that saving the outcomes won't overwrite it.
+fn save_first_half(pair: Pair) {
+  save_table(pair.table_file, pair.table_text)
+
+  // On a disk that ignores case, two new names are only found to be one once the file exists.
+  check_differ(pair.table_file, pair.outcomes_file) catch e { fail NotSaved.no_outcomes("{e}") }
+}
+
+fn replace_outcomes(file: Path, text: Str) {
+  claim before io.save(_, contents, _) { contents == text.bytes }
+  claim never uses files except [io.save, io.update]
+  claim if succeeds { io.save returned _ or io.update returned _ }
+
+  // A run that's too late to create the file may still be trying to, which `update` waits out.
+  io.save(file, text) catch io.Error { reason: :busy, .. } {
+    io.update(file, _ => {
+      claim result == text.bytes
+
+      copy text.bytes
+    })
+  }
+}
+
+type Creation = created | already_there
+
+fn create_outcomes(file: Path, text: Str) -> Creation {
+  claim before io.save_new(_, contents, _) { contents == text.bytes }
+  claim never uses files except [files.read, io.save_new]
+  claim if succeeds and result is :created { io.save_new returned _ }
+
+  io.save_new(file_details.resolve_link(file), text) catch io.Error { reason: :exists, .. } {
+    return :already_there
+  }
+
+  :created
 }
 
 type Turn =
   | locked(io.File)
-  | no_file     // so there's nothing to lock yet
-  | unlockable  // such as a device, or a file on a disk that has no locks
+  | unlockable   // such as a device, or a file on a disk that has no locks, so nobody takes turns
+  | no_file      // so there's nothing to lock yet
+  | lock_failed  // as when the file may not be written
 
 fn wait_for_turn(path: Path) -> Turn {
   claim never uses files except [files.read, io.open_to_write, io.File.lock]
@@ -72,31 +136,11 @@ fn wait_for_turn(path: Path) -> Turn {
   }
 }
 
-// Returns false, and saves nothing, if there's now a file that this run hasn't tried to lock.
-fn save_outcomes(file: Path, text: Str, turn: Turn) -> Bool {
-  claim before io.save(_, contents, _) { contents == text.bytes }
-  claim before io.save_new(_, contents, _) { contents == text.bytes }
-  claim never uses files except [files.read, io.save, io.save_new, io.update]
-  claim if succeeds and result {
-    io.save returned _ or io.save_new returned _ or io.update returned _
-  }
-
-  if turn is :no_file {
-    io.save_new(file_details.resolve_link(file), text) catch io.Error { reason: :exists, .. } {
-      return false
-    }
-  } else {
-    // A run that's too late to make the file may still be trying to, which `update` waits out.
-    io.save(file, text) catch io.Error { reason: :busy, .. } {
-      io.update(file, _ => {
-        claim result == text.bytes
-
-        copy text.bytes
-      })
-    }
-  }
-
-  true
+// Waits for a turn at a file that was there a moment ago.
+fn wait_for_late_turn(path: Path) -> Turn {
+  turn = wait_for_turn(path)
+  if turn is :no_file { fail io.error(path, :changed) }
+  turn
 }
 
 pub fn check_differ(table_file: Path, outcomes_file: Path) {
