@@ -134,6 +134,10 @@ fn Services.rows_for(
   (built, if backtest is some(asked) { outcome_rows.build(given, asked, histories) } else { [] })
 }
 
+// The two checks differ, and each one's exit codes depend on that. An --out that can't be looked
+// up, such as a link to itself, is bad input. Such an --outcomes is let through, since the table is
+// still saved if the outcomes can't be. `would_overwrite` also goes by name if the input is
+// missing.
 fn read_input(file: cli.File, options: Options) -> Text {
   if io.is_same_file(file.path(), options.out.path()) {
     fail error.other("--out would overwrite it")
@@ -144,6 +148,18 @@ fn read_input(file: cli.File, options: Options) -> Text {
   }
 
   io.read_text(file.path())
+}
+
+// What --backtest and --outcomes ask for together.
+data BacktestJob { plan: Backtest, outcomes_file: Path }
+
+fn read_backtest(options: Options) -> BacktestJob? {
+  plan_file = try options.backtest
+  outcomes = try options.outcomes
+  BacktestJob {
+    plan: backtests.parse(read_input(plan_file, options)),
+    outcomes_file: outcomes.path(),
+  }
 }
 
 // The claims on `run` cover the whole program, since there's no other way to save or to fetch.
@@ -227,27 +243,24 @@ fn run(options: Options) {
     fail Failure.bad_input("the columns file: {e}")
   }
 
-  backtest = options.backtest.map(file => backtests.parse(read_input(file, options))) catch e {
-    fail Failure.bad_input("the backtest's plan: {e}")
-  }
+  backtest = read_backtest(options) catch e { fail Failure.bad_input("the backtest's plan: {e}") }
 
-  sheet = examples.parse(read_input(options.examples, options), wanted, backtest) catch e {
+  sheet = examples.parse(read_input(options.examples, options), wanted, backtest?.plan) catch e {
     fail Failure.bad_input("the examples file: {e}")
   }
 
-  (built, found) = services.rows_for(sheet.examples, wanted, backtest)
+  (built, found) = services.rows_for(sheet.examples, wanted, backtest?.plan)
 
   table_text = rows.table_csv(sheet.headings, wanted, built)
   var counts = rows.counts_csv(wanted, built)
   {
-    if backtest is some(asked) {
-      file = options.outcomes else panic("--backtest and --outcomes go together")
+    if backtest is some(BacktestJob { plan: asked, outcomes_file }) {
       outcomes_text = outcome_rows.outcomes_csv(sheet.headings, asked, found)
       counts.add("\n" + outcome_rows.counts_csv(found))
       save_backtest(Pair {
         table_file: options.out.path(),
         table_text,
-        outcomes_file: file.path(),
+        outcomes_file,
         outcomes_text,
       })
     } else {

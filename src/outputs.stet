@@ -59,7 +59,7 @@ pub fn save_backtest(pair: Pair) {
 }
 
 fn save_in_turn(pair: Pair) {
-  save_first_half(pair)
+  save_and_check_table(pair)
   replace_outcomes(pair.outcomes_file, pair.outcomes_text) catch e {
     fail NotSaved.no_outcomes("{e}")
   }
@@ -67,7 +67,7 @@ fn save_in_turn(pair: Pair) {
 
 // A run that has no turn may create the outcomes, but not replace them.
 fn save_without_turn(pair: Pair) {
-  save_first_half(pair)
+  save_and_check_table(pair)
   creation = create_outcomes(pair.outcomes_file, pair.outcomes_text) catch e {
     fail NotSaved.no_outcomes("{e}")
   }
@@ -80,7 +80,7 @@ fn save_without_turn(pair: Pair) {
 }
 
 // Saves the table, and checks that saving the outcomes won't overwrite it.
-fn save_first_half(pair: Pair) {
+fn save_and_check_table(pair: Pair) {
   save_table(pair.table_file, pair.table_text)
 
   // On a disk that ignores case, two new names are only found to be one once the file exists.

@@ -39,6 +39,9 @@ for name in loop to_nowhere folder nowhere/../outcomes.csv; do
   test -s table.csv
 done
 
+# A table that can't be looked up is bad input, though such outcomes are only a failed save.
+expect 2 "loop" loop outcomes.csv
+
 # The outcomes are saved where a link leads, whether or not they're there yet.
 ln -s folder/outcomes.csv to_outcomes
 for _ in new old; do
