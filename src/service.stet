@@ -2,14 +2,13 @@
 part proofs/service
 
 import gzip
-import json { Json, RawJson }
 import time
 import web
 import ./api { Archive, Page }
-import ./history { History, Record, Value, in_recorded_order, is_fetched, recorded_in }
+import ./history { History, Record, in_recorded_order, is_fetched, recorded_in }
+import ./pages
 import ./plan { Source }
 import ./rate_limits
-import ./stamps { Stamp }
 import ./windows { Window, are_apart, covers, next_covered }
 
 const page_size = 1000
@@ -222,10 +221,9 @@ fn Client.first_page(self, source: Source) -> Page {
 fn address_of(source: Source) -> Url { "/records?series={source.series}&key={source.key}" }
 
 fn Client.get_page(self, address: Url) -> Page {
-  reply = @get(address).parse_json<Reply>()
-  next = exact_text(reply.next else panic("a Reply has a next, or null"))
-  if reply.records.is_empty() and next is not none { fail BadReply.endless_pages }
-  Page { records: reply.records.map(entry => entry.record()), next }
+  page = pages.decode(@get(address))
+  if page.records.is_empty() and page.next is not none { fail BadReply.endless_pages }
+  page
 }
 
 // Every call only reads, so one that fails can simply be made again. A 429 uses up none of these
@@ -286,31 +284,4 @@ fn noticing_cuts(take sent: web.SendResult) -> web.SendResult {
 // Returns none if that's before the year 0, where timestamps begin.
 fn just_before(start: Moment) -> Text? {
   if start <= Moment.from_ms(time.min_millis) { none } else { time.format(start - 1us) }
-}
-
-// Returns none unless this is a string of whole characters. Reading it as a Text would take any
-// half of a surrogate pair for U+FFFD, so two ids or cursors could read alike.
-fn exact_text(written: RawJson) -> Text? {
-  if json.has_lone_surrogate(written.text()) { none } else { json.unquote(written.text()) }
-}
-
-type Id = RawJson where exact_text(it) is not none, "must be a string of whole characters"
-
-// Only an explicit null ends the pages, so that a misnamed cursor can't cut a log short.
-data Reply is Json { records: List<Entry>, next: RawJson? }
-  where next is not none, "needs a next, or null",
-    next is some(written) and (written.text() == "null" or exact_text(written) is not none),
-    "needs a next that's a string of whole characters, or null"
-
-// Only an explicit null withdraws a fact, so that a misnamed field can't empty the whole table.
-data Entry is Json { id: Id, happened_at: Stamp, recorded_at: Stamp, value: Value?? }
-  where value is not none, "needs a value, or null"
-
-fn Entry.record(self) -> Record {
-  Record {
-    id: exact_text(@id) else panic("an Id is an exact text"),
-    happened_at: stamps.rounded_down(@happened_at),
-    recorded_at: stamps.rounded_up(@recorded_at),  // so that it never seems to come earlier
-    value: @value else panic("an Entry has a value, or null"),
-  }
 }

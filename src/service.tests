@@ -3,7 +3,7 @@ import ./helpers { hour, hours, record }
 
 const source = Source { service: :depots, series: "backlog", key: "a&b" }
 
-fn entry(id: Str, recorded: Int, value: Str = "1") -> Text {
+pub fn entry(id: Str, recorded: Int, value: Str = "1") -> Text {
   `{"id":"`
     + id
     + `","happened_at":"1970-01-01T00:00:00Z","recorded_at":"`
@@ -13,12 +13,12 @@ fn entry(id: Str, recorded: Int, value: Str = "1") -> Text {
     + `}`
 }
 
-fn page(entries: [Text], next: Str = "null") -> Text {
+pub fn page(entries: [Text], next: Str = "null") -> Text {
   `{"records":[` + entries.join(",") + `],"next":` + next + `}`
 }
 
 // Returns the history that these replies give, and the addresses that were called.
-fn fetch_from(bodies: [Text], planned: [Window]) -> (History, List<Text>) {
+pub fn fetch_from(bodies: [Text], planned: [Window]) -> (History, List<Text>) {
   proved require are_apart(planned)
 
   var http = web.FakeHttp { replies: bodies.map(body => web.reply(200, body)) }
@@ -123,31 +123,6 @@ test "pages that never end are refused" {
   expect fetch_from([page([], `"more"`)], [hours(0, 5)]) fails BadReply.endless_pages
 }
 
-test "a page that can't be read isn't taken for an empty one" {
-  body = each(
-    Text(`{}`),
-    page([entry("a", 1, "1e101")]),
-    page([entry("a", 1, `"many"`)]),
-    page([entry("a", 1)]).replace("value", "amount"),
-    page([entry("a", 1)]).replace("recorded_at", "seen"),
-    page([entry("a", 1)]).replace("T01:00:00.000Z", ""),
-  )
-  expect fetch_from([body, page([])], [hours(0, 5)]) fails error.Error { .. }
-}
-
-test "only a null ends the pages" {
-  body = each(
-    Text(`{"records":[]}`),
-    page([entry("a", 1)]).replace(`,"next":null`, ""),
-    page([entry("a", 1)], `"2"`).replace("next", "next_cursor"),
-    page([entry("a", 1)], "2"),
-    page([entry("a", 1)], "false"),
-  )
-  whole = page([entry("a", 1)])
-  expect fetch_from([body, whole], [hours(0, 5)]) fails error.Error { .. }
-  expect fetch_from([whole, body], [hours(0, 5)]) fails error.Error { .. }
-}
-
 test "an empty page with a cursor isn't taken for an empty log" {
   expect fetch_from([page([]), page([], `"more"`)], [hours(4, 5)]) fails BadReply.endless_pages
 }
@@ -161,47 +136,6 @@ test "a log can't be empty, or begin later, once it has sent a record" {
 test "a log may get its first record while it's being fetched" {
   (past, _) = fetch_from([page([]), page([entry("a", 6)])], [hours(0, 5)])
   expect past.records.is_empty() and past.began_at == hour(6)
-}
-
-test "two ids that end in different halves of an emoji aren't taken for one fact" {
-  both = page([entry(`parcel \ud83d`, 1), entry(`parcel \ud83e`, 2)])
-  expect fetch_from([both, both], [hours(0, 5)]) fails error.Error { .. }
-}
-
-// Parts of a JSON string, and the UTF-16 that each stands for.
-table Piece      | written: Str | units: Str {
-  letter         | "a"          | "0061"
-  escaped_letter | `\u0061`     | "0061"
-  backslash      | `\\`         | "005c"
-  like_an_escape | "ud83d"      | "0075 0064 0038 0033 0064"
-  high_half      | `\ud83d`     | "d83d"
-  low_half       | `\uDE00`     | "de00"
-  emoji          | "😀"         | "d83d de00"
-  replacement    | `\ufffd`     | "fffd"
-}
-
-test "an id or a cursor is read exactly or refused, and other fields may hold anything" (
-  pieces: List<Piece>,
-) {
-  written = pieces.map(piece => piece.written).join("")
-  units = pieces.map(piece => piece.units).join(" ").replace("d83d de00", "1f600")
-  characters = units.words().map(unit => Char.of(u32(unit.parse_digits(16) else panic("hex"))))
-
-  plain = entry("a", 1)
-  noted = page([plain.replace(`"id"`, `"note":"` + written + `","id"`)])
-  with_id = [page([entry(written, 1)]), noted]
-  with_cursor = [page([plain], `"` + written + `"`), noted, noted]
-  expect fetch_from([noted, noted], [hours(0, 5)]).0.records.size == 1
-
-  if characters.has(none) {
-    expect fetch_from(with_id, [hours(0, 5)]) fails error.Error { .. }
-    expect fetch_from(with_cursor, [hours(0, 5)]) fails error.Error { .. }
-    return
-  }
-
-  meant = characters.filter_map(each => each).map(character => "{character}").join("")
-  expect fetch_from(with_id, [hours(0, 5)]).0.records[0].id == meant
-  expect fetch_from(with_cursor, [hours(0, 5)]).1[1].ends_with("&cursor={meant.percent_encode()}")
 }
 
 // Returns whether a fetch succeeds if these results come before the right ones, and its calls.
