@@ -1,18 +1,17 @@
-// The client for a history service. Both services have the API that README.md describes.
+// Searches a history service for a log's records in some windows, and skips the long gaps between
+// them. Both services have the API that README.md describes.
 part proofs/service
 
-import gzip
 import time
 import web
 import ./api { Archive, Page }
+import ./calls
 import ./history { History, Record, in_recorded_order, is_fetched, recorded_in }
 import ./pages
 import ./plan { Source }
-import ./rate_limits
 import ./windows { Window, are_apart, covers, next_covered }
 
 const page_size = 1000
-const max_page_bytes = 16 << 20
 
 pub type Client { api: web.Client }
 
@@ -221,64 +220,9 @@ fn Client.first_page(self, source: Source) -> Page {
 fn address_of(source: Source) -> Url { "/records?series={source.series}&key={source.key}" }
 
 fn Client.get_page(self, address: Url) -> Page {
-  page = pages.decode(@get(address))
+  page = pages.decode(calls.get(@api, address))
   if page.records.is_empty() and page.next is not none { fail BadReply.endless_pages }
   page
-}
-
-// Every call only reads, so one that fails can simply be made again. A 429 uses up none of these
-// tries, since rate_limits deals with it.
-const retry = web.Retry {
-  max_attempts: 5,
-  first_delay: 250ms,
-  statuses: [408, 425] + List.filled_by(100, offset => u16(500 + offset)),
-  retry_truncated: true,
-}
-
-fn Client.get(self, address: Url) -> web.Response {
-  // With `decompress`, an error whose gzip is damaged would lose its headers and not be retried.
-  call = web.Request {
-    headers: [("accept", "application/json"), ("accept-encoding", "gzip")],
-    timeout: 30s,
-    max_body: max_page_bytes,
-    truncate_body: true,  // so that an error whose body breaks off is retried by its status
-  }
-
-  sent = web.with_retries(call, retry, () => {
-    noticing_cuts(unzipped(rate_limits.wait_out(() => @api.send(address, call))))
-  })
-
-  sent.require_success(call)
-}
-
-// Only a successful reply's body is ever read, so an error is left as it came.
-fn unzipped(take sent: web.SendResult) -> web.SendResult {
-  :response(response) = sent else return sent
-  [coding] = response.headers.all("content-encoding") else return sent
-  is_gzip = coding.equals_no_case_ascii("gzip") or coding.equals_no_case_ascii("x-gzip")
-  if not (is_gzip and response.ok()) or response.truncated { return sent }
-
-  body = gzip.decompress(response.body, max_output: max_page_bytes) catch e {
-    if e is not :too_big { return :truncated(response.status, :bad_gzip) }
-
-    // This is how the client gives a body that's over the limit before it's unzipped.
-    return :response(web.Response { ..response, truncated: true, truncation_accepted: true })
-  }
-
-  :response(web.Response {
-    status: response.status,
-    body,
-    maybe_truncated: response.maybe_truncated,
-  })
-}
-
-// If a server gives no length, only the JSON shows whether all of it came.
-fn noticing_cuts(take sent: web.SendResult) -> web.SendResult {
-  if sent is :response(response) and response.ok() and response.maybe_truncated {
-    _ = response.json() catch _ { return :truncated(response.status, :ended_early) }
-  }
-
-  sent
 }
 
 // Returns none if that's before the year 0, where timestamps begin.
