@@ -13,6 +13,7 @@ import ./history { History, is_fetched }
 import ./outcome_rows { OutcomeRow, are_right_outcomes }
 import ./outputs { Pair, save_backtest, save_table, would_overwrite }
 import ./plan { Plan, Source }
+import ./reports
 import ./rows { Histories, Row, are_fetched, is_right_table }
 import ./service { pages_came_from }
 import ./windows { Window, are_apart }
@@ -177,7 +178,7 @@ fn run(options: Options) {
   claim before save_table(_, contents) {
     any columns.parse returned wanted {
       any examples.parse(_, keyed_for, _) returned sheet {
-        any rows.table_csv(headings, named, built) returned text {
+        any reports.table_csv(headings, named, built) returned text {
           contents == text
             and headings == sheet.headings
             and named == wanted
@@ -194,7 +195,7 @@ fn run(options: Options) {
   claim before save_backtest(pair) {
     any backtests.parse returned asked {
       any examples.parse(_, _, keyed_for) returned sheet {
-        any outcome_rows.outcomes_csv(headings, named, found) returned text {
+        any reports.outcomes_csv(headings, named, found) returned text {
           pair.outcomes_text == text
             and headings == sheet.headings
             and named == asked
@@ -211,15 +212,15 @@ fn run(options: Options) {
 
   // The counts are of those same rows, and a run only succeeds once it has written everything.
   claim before io.write_stdout(printed) {
-    any rows.table_csv(_, wanted, built) returned _ {
-      any rows.counts_csv(named, counted) returned text {
+    any reports.table_csv(_, wanted, built) returned _ {
+      any reports.counts_csv(named, counted) returned text {
         named == wanted
           and identical(counted, built)
           and if options.backtest is none {
             printed == text.bytes
           } else {
-            any outcome_rows.outcomes_csv(_, _, found) returned _ {
-              any outcome_rows.counts_csv(tallied) returned more {
+            any reports.outcomes_csv(_, _, found) returned _ {
+              any reports.outcome_counts_csv(tallied) returned more {
                 printed == text.bytes + "\n" + more.bytes and identical(tallied, found)
               }
             }
@@ -251,12 +252,12 @@ fn run(options: Options) {
 
   (built, found) = services.rows_for(sheet.examples, wanted, backtest?.plan)
 
-  table_text = rows.table_csv(sheet.headings, wanted, built)
-  var counts = rows.counts_csv(wanted, built)
+  table_text = reports.table_csv(sheet.headings, wanted, built)
+  var counts = reports.counts_csv(wanted, built)
   {
     if backtest is some(BacktestJob { plan: asked, outcomes_file }) {
-      outcomes_text = outcome_rows.outcomes_csv(sheet.headings, asked, found)
-      counts.add("\n" + outcome_rows.counts_csv(found))
+      outcomes_text = reports.outcomes_csv(sheet.headings, asked, found)
+      counts.add("\n" + reports.outcome_counts_csv(found))
       save_backtest(Pair {
         table_file: options.out.path(),
         table_text,

@@ -1,12 +1,11 @@
-// Gives each example its outcome, and writes those rows and their counts as CSV.
-import csv
+// What the right outcome rows are, and giving each example its own.
 import ./api { Archive }
 import ./backtests { Backtest, RowSet }
 import ./examples { Example, Subject }
 import ./history { Record }
-import ./outcomes { Outcome, State, Versions, right_outcome }
+import ./outcomes { Outcome, Versions, right_outcome }
 import ./plan { Plan, Source, provides_outcome }
-import ./rows { Histories, are_fetched, csv_line }
+import ./rows { Histories, are_fetched }
 
 pub data OutcomeRow { fields: List<Text>, set: RowSet, outcome: Outcome }
 
@@ -112,56 +111,4 @@ fn look_up(backtest: Backtest, example: Example, logs: Logs) -> Outcome {
   window = backtest.window(example.at) else return :pending
   versions = logs.get(source) else panic("every planned log was fetched")
   versions.outcome(subject.id, example.at, window)
-}
-
-pub fn outcomes_csv(headings: [Text], backtest: Backtest, built: [OutcomeRow]) -> Text {
-  // After the headings, there's one line for each row, in order, and nothing else.
-  claim result
-    == csv_line(headings + backtest.headings()) + built.flat_map(row => csv_line(row.texts()))
-
-  var writer = csv.Writer.for_programs(',', line_ending: :lf)
-  writer.write_row(headings + backtest.headings())
-  for done, row in built {
-    invariant writer.pending_text()
-      == csv_line(headings + backtest.headings())
-        + built[..done].flat_map(each => csv_line(each.texts()))
-
-    writer.write_row(row.texts())
-  }
-
-  writer.take_text()
-}
-
-fn OutcomeRow.texts(self) -> List<Text> {
-  claim result.size == @fields.size + 3 and @fields.is_prefix_of(result)
-  claim result[@fields.size + 2].is_empty() == (@outcome is not :known(_))
-
-  value = if @outcome is :known(known) { rows.cell_text(:value(known)) } else { "" }
-  @fields + [@set.label, @outcome.state().name, value]
-}
-
-fn counts_headings() -> List<Text> { ["set"] + State.all.map(state => Text(state.name)) }
-
-fn count_texts(built: [OutcomeRow], set: RowSet) -> List<Text> {
-  // Each of the set's rows is counted once.
-  claim State.all.sum(state => count_rows(built, set, state)) == built.count(row => row.set == set)
-
-  [set.label] + State.all.map(state => "{count_rows(built, set, state)}")
-}
-
-fn count_rows(built: [OutcomeRow], set: RowSet, state: State) -> Int {
-  built.count(row => row.set == set and row.outcome.state() == state)
-}
-
-pub fn counts_csv(built: [OutcomeRow]) -> Text {
-  claim result
-    == csv_line(counts_headings())
-      + csv_line(count_texts(built, :training))
-      + csv_line(count_texts(built, :testing))
-
-  var writer = csv.Writer.for_programs(',', line_ending: :lf)
-  writer.write_row(counts_headings())
-  writer.write_row(count_texts(built, :training))
-  writer.write_row(count_texts(built, :testing))
-  writer.take_text()
 }

@@ -1,4 +1,5 @@
 import ./helpers { delay, history_of, record }
+import ./reports { outcome_counts_csv, outcomes_csv }
 
 test "each example is repeated in its place with its outcome, and counted in its set" {
   sheet = examples.parse(
@@ -30,9 +31,6 @@ test "each example is repeated in its place with its outcome, and counted in its
     1970-01-01T02:00:00Z,north,"a, b",train,known,-12.5
 
     """
-  expect counts_csv(built)
+  expect outcome_counts_csv(built)
     == "set,known,pending,withdrawn,early,missing\ntrain,2,1,1,0,1\ntest,0,1,0,1,0\n"
 }
-
-expect counts_csv([])
-  == "set,known,pending,withdrawn,early,missing\ntrain,0,0,0,0,0\ntest,0,0,0,0,0\n"

@@ -1,5 +1,4 @@
-// Makes a row of each example, and writes the rows and their counts as CSV.
-import csv
+// What a right table is, and making a row of each example.
 import ./api { Archive }
 import ./cells { Cell, right_cell }
 import ./columns { Column }
@@ -165,90 +164,4 @@ fn fill_in(edit found: [Cell], group: [Asked], column: Column, past: History) {
     if k == 0 or asked.at != group[k - 1].at { cell = cells.cell(column, asked.at, past) }
     found[asked.row] = cell
   }
-}
-
-pub spec fn csv_line(texts: [Text]) -> [u8] { csv.format_row(texts, texts.size, ',') + "\n" }
-
-pub fn table_csv(headings: [Text], wanted: [Column], built: [Row]) -> Text {
-  // After the headings, there's one line for each row, in order, and nothing else.
-  claim result
-    == csv_line(all_headings(headings, wanted)) + built.flat_map(row => csv_line(row.texts()))
-
-  var writer = csv.Writer.for_programs(',', line_ending: :lf)
-  writer.write_row(all_headings(headings, wanted))
-  for done, row in built {
-    invariant writer.pending_text()
-      == csv_line(all_headings(headings, wanted))
-        + built[..done].flat_map(each => csv_line(each.texts()))
-
-    writer.write_row(row.texts())
-  }
-
-  writer.take_text()
-}
-
-fn all_headings(headings: [Text], wanted: [Column]) -> List<Text> {
-  claim result.size == headings.size + wanted.size and headings.is_prefix_of(result)
-  claim every j, column in wanted { result[headings.size + j] == column.name }
-
-  headings + wanted.map(column => column.name)
-}
-
-fn Row.texts(self) -> List<Text> {
-  claim result.size == @fields.size + @cells.size and @fields.is_prefix_of(result)
-  claim every j, cell in @cells { result[@fields.size + j] == cell_text(cell) }
-
-  @fields + @cells.map(cell_text)
-}
-
-pub fn cell_text(cell: Cell) -> Text {
-  claim result.is_empty() == (cell is not :value(_))
-
-  match cell {
-    :value(value) => "{value}"
-    :stale | :missing => ""
-  }
-}
-
-data Counts { filled: Int, stale: Int, missing: Int }
-
-fn count_cells(built: [Row], index: Int) -> Counts {
-  require every row in built { 0 <= index < row.cells.size }
-
-  // Every cell of this column is counted once, as what it is.
-  claim result.filled + result.stale + result.missing == built.size
-  claim result.stale == built.count(row => row.cells[index] is :stale)
-  claim result.missing == built.count(row => row.cells[index] is :missing)
-
-  column_cells = built.map(row => row.cells[index])
-  Counts {
-    filled: column_cells.count(cell => cell is :value(_)),
-    stale: column_cells.count(cell => cell is :stale),
-    missing: column_cells.count(cell => cell is :missing),
-  }
-}
-
-fn Counts.texts(self, name: Text) -> List<Text> { [name, "{@filled}", "{@stale}", "{@missing}"] }
-
-const counts_headings: List<Text> = ["column", "filled", "stale", "missing"]
-
-pub fn counts_csv(wanted: [Column], built: [Row]) -> Text {
-  require every row in built { row.cells.size == wanted.size }
-
-  // After the headings, each column has a line that counts its own cells, in all of the rows.
-  claim result
-    == csv_line(counts_headings) + range_list(0, wanted.size)
-      .flat_map(j => csv_line(count_cells(built, j).texts(wanted[j].name)))
-
-  var writer = csv.Writer.for_programs(',', line_ending: :lf)
-  writer.write_row(counts_headings)
-  for index, column in wanted {
-    invariant writer.pending_text()
-      == csv_line(counts_headings)
-        + range_list(0, index).flat_map(j => csv_line(count_cells(built, j).texts(wanted[j].name)))
-
-    writer.write_row(count_cells(built, index).texts(column.name))
-  }
-
-  writer.take_text()
 }

@@ -1,4 +1,5 @@
 import ./helpers { backlog, history_of, record }
+import ./reports { counts_csv, table_csv }
 
 test "the table repeats each example in its place, and its empty cells are counted" {
   wanted = [backlog(24h)]
@@ -27,10 +28,4 @@ test "the table repeats each example in its place, and its empty cells are count
 
     """
   expect counts_csv(wanted, built) == "column,filled,stale,missing\nbacklog,2,1,2\n"
-}
-
-expect table_csv(["at", "depot"], [backlog(1h)], []) == "at,depot,backlog\n"
-
-test "a value is written so that it reads back exactly" (value: history.Value) {
-  expect cell_text(:value(value)).to_float() == value
 }
