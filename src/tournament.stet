@@ -1,7 +1,7 @@
 // Ranks a log's records ahead of time, so that a search for the latest can skip most of them.
 //
 // A record stands until its next version, so a range's winner depends on how much of the log has
-// been read. `ends` has the position of each record's next version, or the log's size.
+// been read. `next_versions` has the position of each record's next version, or the log's size.
 import ./history { Record }
 
 // Whether the record at `i` happened after the one at `j`. A tie goes to the later record.
@@ -14,93 +14,129 @@ pub fn beats(records: [Record], i: Int, j: Int) -> Bool {
 // The positions of the records that win a range in turn, each once those before it are replaced.
 pub type Winners = List<Int>
 
-spec fn are_ranked(winners: [Int], records: [Record], ends: [Int]) -> Bool {
+spec fn are_ranked(winners: [Int], records: [Record], next_versions: [Int]) -> Bool {
   every later in 0..winners.size {
     every k in 0..later {
-      not beats(records, winners[later], winners[k]) and ends[winners[k]] <= ends[winners[later]]
+      not beats(records, winners[later], winners[k])
+        and next_versions[winners[k]] <= next_versions[winners[later]]
     }
   }
 }
 
 // Whether one of these is as good as the record at `i`, for at least as long.
-spec fn outlast(winners: [Int], records: [Record], ends: [Int], i: Int) -> Bool {
-  any winner in winners { not beats(records, i, winner) and ends[i] <= ends[winner] }
+spec fn outlast(winners: [Int], records: [Record], next_versions: [Int], i: Int) -> Bool {
+  any winner in winners {
+    not beats(records, i, winner) and next_versions[i] <= next_versions[winner]
+  }
 }
 
 pub spec fn are_winners(
   winners: [Int],
   records: [Record],
-  ends: [Int],
+  next_versions: [Int],
   start: Int,
   end: Int,
 ) -> Bool {
   0 <= start <= end <= records.size
-    and ends.size == records.size
+    and next_versions.size == records.size
     and (every winner in winners { start <= winner < end })
-    and are_ranked(winners, records, ends)
+    and are_ranked(winners, records, next_versions)
     and every i in start..end {
-      records[i].value is none or outlast(winners, records, ends, i)
+      records[i].value is none or outlast(winners, records, next_versions, i)
     }
 }
 
 // The tournament of a range is that of the records before its middle one, then that of those after
 // it, and then the whole range's winners. So it has as many items as the range.
-pub spec fn is_tournament(rounds: [Winners], records: [Record], ends: [Int], start: Int) -> Bool {
+pub spec fn is_tournament(
+  rounds: [Winners],
+  records: [Record],
+  next_versions: [Int],
+  start: Int,
+) -> Bool {
   winners = rounds.last() else return true
   half = rounds.size / 2
-  are_winners(winners, records, ends, start, start + rounds.size)
-    and is_tournament(rounds[..half], records, ends, start)
-    and is_tournament(rounds[half..rounds.size - 1], records, ends, start + half + 1)
+  are_winners(winners, records, next_versions, start, start + rounds.size)
+    and is_tournament(rounds[..half], records, next_versions, start)
+    and is_tournament(rounds[half..rounds.size - 1], records, next_versions, start + half + 1)
 }
 
-// Returns the winner among the records that have a value, and that nothing before `end` replaced.
-pub fn winner_at(winners: [Int], ends: [Int], end: Int) -> Int? {
-  winners.get(winners.partition_point(winner => ends[winner] < end))
+// Returns the winner among the records that have a value, once this many of the log's records have
+// been read.
+pub fn winner_at(winners: [Int], next_versions: [Int], records_read: Int) -> Int? {
+  winners.get(winners.partition_point(winner => next_versions[winner] < records_read))
 }
 
-pub fn play(records: [Record], ends: [Int]) -> List<Winners> {
-  require ends.size == records.size
+// The position of the record that parts a range into its two halves, and is in neither.
+fn middle_of(start: Int, end: Int) -> Int { start + (end - start) / 2 }
 
-  claim result.size == records.size and is_tournament(result, records, ends, 0)
+// The part of a tournament that's about one range of records, laid out as `is_tournament` says.
+pub data Bracket { rounds: [Winners], start: Int }
+
+pub fn Bracket.end(self) -> Int { @start + @rounds.size }
+
+pub fn Bracket.middle(self) -> Int { middle_of(@start, @end()) }
+
+pub fn Bracket.before_middle(self) -> Bracket {
+  Bracket { rounds: @rounds[..@middle() - @start], start: @start }
+}
+
+pub fn Bracket.after_middle(self) -> Bracket {
+  Bracket { rounds: @rounds[@middle() - @start..@rounds.size - 1], start: @middle() + 1 }
+}
+
+// Returns the winners of the range whose tournament ends these rounds.
+pub fn final_winners(rounds: [Winners]) -> [Int] { rounds[rounds.size - 1] }
+
+pub fn play(records: [Record], next_versions: [Int]) -> List<Winners> {
+  require next_versions.size == records.size
+
+  claim result.size == records.size and is_tournament(result, records, next_versions, 0)
 
   var rounds = List<Winners>()
   rounds.reserve(records.size)
-  play_range(edit rounds, records, ends, 0, records.size)
+  play_range(edit rounds, records, next_versions, 0, records.size)
   rounds
 }
 
-fn play_range(edit rounds: List<Winners>, records: [Record], ends: [Int], start: Int, end: Int) {
-  require 0 <= start <= end <= records.size, ends.size == records.size
+fn play_range(
+  edit rounds: List<Winners>,
+  records: [Record],
+  next_versions: [Int],
+  start: Int,
+  end: Int,
+) {
+  require 0 <= start <= end <= records.size, next_versions.size == records.size
 
   claim rounds.size == (old rounds).size + end - start and (old rounds).is_prefix_of(rounds)
-  claim is_tournament(rounds[(old rounds).size..], records, ends, start)
+  claim is_tournament(rounds[(old rounds).size..], records, next_versions, start)
 
   if start == end { return }
-  middle = start + (end - start) / 2
+  middle = middle_of(start, end)
   var entrants = List<Int>()
-  play_range(edit rounds, records, ends, start, middle)
-  if start < middle { entrants.extend(rounds[rounds.size - 1]) }
+  play_range(edit rounds, records, next_versions, start, middle)
+  if start < middle { entrants.extend(final_winners(rounds)) }
   if records[middle].value is not none { entrants.push(middle) }
-  play_range(edit rounds, records, ends, middle + 1, end)
-  if middle + 1 < end { entrants.extend(rounds[rounds.size - 1]) }
-  rounds.push(winners_among(entrants, records, ends))
+  play_range(edit rounds, records, next_versions, middle + 1, end)
+  if middle + 1 < end { entrants.extend(final_winners(rounds)) }
+  rounds.push(winners_among(entrants, records, next_versions))
 }
 
-fn winners_among(take entrants: List<Int>, records: [Record], ends: [Int]) -> Winners {
-  proved require ends.size == records.size, every i in entrants { 0 <= i < records.size }
+fn winners_among(take entrants: List<Int>, records: [Record], next_versions: [Int]) -> Winners {
+  proved require next_versions.size == records.size, every i in entrants { 0 <= i < records.size }
 
   claim every winner in result { (old entrants).has(winner) }
-  claim are_ranked(result, records, ends)
-  claim every i in old entrants { outlast(result, records, ends, i) }
+  claim are_ranked(result, records, next_versions)
+  claim every i in old entrants { outlast(result, records, next_versions, i) }
 
   entrants.sort_by(i => (records[i].happened_at, i))
 
   var winners = List<Int>()
   for done, i in reverse entrants {
     invariant every winner in winners { entrants[done..].has(winner) }
-    invariant every better in entrants[done..] { outlast(winners, records, ends, better) }
+    invariant every better in entrants[done..] { outlast(winners, records, next_versions, better) }
 
-    if winners.last() is some(better) and ends[i] <= ends[better] { continue }
+    if winners.last() is some(better) and next_versions[i] <= next_versions[better] { continue }
     winners.push(i)
   }
 
