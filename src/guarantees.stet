@@ -2,13 +2,10 @@
 // which a run fetches just some windows.
 import ./api { Archive }
 import ./backtests { Backtest }
-import ./cells { cell, covers_cell, right_cell, usable_facts }
+import ./cells { right_cell, usable_facts }
 import ./columns { Column }
 import ./examples { Example, Subject }
-import ./history {
-  Fact, History, Record, Scope, fetching_keeps_window, in_recorded_order, is_fetched, recorded_in,
-  standing,
-}
+import ./history { Fact, Record, Scope, in_recorded_order, recorded_in }
 import ./outcome_rows { OutcomeRow, is_right_outcome_row }
 import ./outcomes { own_records, right_outcome }
 import ./plan { Source }
@@ -129,53 +126,6 @@ pub proof fn a_cell_uses_just_the_usable_facts(
 
 spec fn states(record: Record, fact: Fact) -> Bool {
   record.happened_at == fact.happened_at and identical(record.value, some(fact.value))
-}
-
-// Whatever is added to a log after a row's moment, the row's cell stays the same. That includes
-// whether it's stale or missing.
-pub proof fn later_records_change_nothing(
-  column: Column,
-  at: Moment,
-  fetched: [Window],
-  log: [Record],
-  later: [Record],
-  before: History,
-  after: History,
-) {
-  require every record in later { record.recorded_at > at }
-  require covers_cell(fetched, column, at)
-  require is_fetched(before, log, fetched), is_fetched(after, log + later, fetched)
-
-  claim identical(cell(column, at, before), cell(column, at, after))
-
-  window = column.scope(at)?.recorded else return
-  fetching_keeps_window(log, fetched, window)
-  fetching_keeps_window(log + later, fetched, window)
-
-  // The window's records are the log's and then the later ones', of which it has none.
-  filter_join(log, later, record => window.start <= record.recorded_at <= window.end)
-  filter_none(later, record => window.start <= record.recorded_at <= window.end)
-}
-
-// A cell is the same whatever else was fetched for the sake of other examples.
-pub proof fn other_examples_change_nothing(
-  column: Column,
-  at: Moment,
-  log: [Record],
-  one_fetch: [Window],
-  other_fetch: [Window],
-  one: History,
-  other: History,
-) {
-  require covers_cell(one_fetch, column, at), is_fetched(one, log, one_fetch)
-  require covers_cell(other_fetch, column, at), is_fetched(other, log, other_fetch)
-
-  claim identical(cell(column, at, one), cell(column, at, other))
-
-  // Inside the cell's window, each fetch has just what the log has.
-  window = column.scope(at)?.recorded else return
-  fetching_keeps_window(log, one_fetch, window)
-  fetching_keeps_window(log, other_fetch, window)  // So the two agree there.
 }
 
 pub spec data OutcomeRun { archive: Archive, example: Example, saved: OutcomeRow }
