@@ -1,7 +1,7 @@
 // What a service has recorded about one thing, and which of its facts stood at a given moment.
 part latest
 
-import ./tournament { Bracket, Winners, beats, is_tournament }
+import ./tournament { Winners, beats, is_tournament }
 import ./windows { Window, covers }
 
 // This range keeps any total of a column's values finite.

@@ -24,7 +24,7 @@ pub fn History.latest(self, scope: Scope) -> Fact? {
 
   (start, end) = span(@records, scope.recorded)
   search = Search { window: scope.happened, start, end }
-  found = @latest_in(Bracket { rounds: @rounds, start: 0 }, search, none)
+  found = @latest_in(@rounds, 0, search, none)
   proof latest_record_has_latest_fact(self, search, found)
   @fact_at(try found, end, scope.happened)
 }
@@ -42,22 +42,21 @@ spec fn History.holds_off(self, search: Search, leader: Int?, index: Int) -> Boo
     and not beats(@records, index, position)
 }
 
-// Returns the latest of `leader` and the records that count in this bracket.
-fn History.latest_in(self, bracket: Bracket, search: Search, leader: Int?) -> Int? {
-  decreases bracket.rounds.size
+// Returns the latest of `leader` and the records that count in this tournament, which begins at the
+// record `first`.
+fn History.latest_in(self, rounds: [Winners], first: Int, search: Search, leader: Int?) -> Int? {
   proved require 0 <= search.start <= search.end <= @records.size
-  proved require is_tournament(bracket.rounds, @records, @next_versions, bracket.start)
+  proved require is_tournament(rounds, @records, @next_versions, first)
   proved require if leader is some(position) { @counts(search, position) }
 
   claim if result is some(position) { @counts(search, position) }
   claim if leader is some(position) { @holds_off(search, result, position) }
-  claim every index in bracket.start..bracket.start + bracket.rounds.size {
+  claim every index in first..first + rounds.size {
     if @counts(search, index) { @holds_off(search, result, index) }
   }
 
-  if bracket.rounds.is_empty() { return leader }
-  if search.end <= bracket.start or bracket.end() <= search.start { return leader }
-  winners = tournament.final_winners(bracket.rounds)
+  winners = rounds.last() else return leader
+  if search.end <= first or first + rounds.size <= search.start { return leader }
   winner = tournament.winner_at(winners, @next_versions, search.end) else return leader
   if @records[winner].happened_at < search.window.start { return leader }
   if leader is some(position) and not beats(@records, winner, position) { return leader }
@@ -66,12 +65,13 @@ fn History.latest_in(self, bracket: Bracket, search: Search, leader: Int?) -> In
 
   // The winner is outside the search, or has yet to happen. Its neighbors are the likeliest to come
   // next, so they go first.
-  (before, middle, after) = (bracket.before_middle(), bracket.middle(), bracket.after_middle())
+  (before, after) = tournament.halves(rounds)
+  middle = first + before.size
   so_far: Int? = if @takes_lead(search, middle, leader) { middle } else { leader }
   if winner <= middle {
-    @latest_in(after, search, @latest_in(before, search, so_far))
+    @latest_in(after, middle + 1, search, @latest_in(before, first, search, so_far))
   } else {
-    @latest_in(before, search, @latest_in(after, search, so_far))
+    @latest_in(before, first, search, @latest_in(after, middle + 1, search, so_far))
   }
 }
 

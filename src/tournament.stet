@@ -67,26 +67,17 @@ pub fn winner_at(winners: [Int], next_versions: [Int], records_read: Int) -> Int
   winners.get(winners.partition_point(winner => next_versions[winner] < records_read))
 }
 
-// The position of the record that parts a range into its two halves, and is in neither.
-fn middle_of(start: Int, end: Int) -> Int { start + (end - start) / 2 }
+// A range's middle record parts it into two halves, and is in neither.
+fn size_before_middle(range_size: Size) -> Size { range_size / 2 }
 
-// The part of a tournament that's about one range of records, laid out as `is_tournament` says.
-pub data Bracket { rounds: [Winners], start: Int }
-
-pub fn Bracket.end(self) -> Int { @start + @rounds.size }
-
-pub fn Bracket.middle(self) -> Int { middle_of(@start, @end()) }
-
-pub fn Bracket.before_middle(self) -> Bracket {
-  Bracket { rounds: @rounds[..@middle() - @start], start: @start }
-}
-
-pub fn Bracket.after_middle(self) -> Bracket {
-  Bracket { rounds: @rounds[@middle() - @start..@rounds.size - 1], start: @middle() + 1 }
+// Returns the tournaments of a range's two halves, from the range's own, which can't be empty.
+pub fn halves(rounds: [Winners]) -> ([Winners], [Winners]) {
+  half = size_before_middle(rounds.size)
+  (rounds[..half], rounds[half..rounds.size - 1])
 }
 
 // Returns the winners of the range whose tournament ends these rounds.
-pub fn final_winners(rounds: [Winners]) -> [Int] { rounds[rounds.size - 1] }
+fn final_winners(rounds: [Winners]) -> [Int] { rounds[rounds.size - 1] }
 
 pub fn play(records: [Record], next_versions: [Int]) -> List<Winners> {
   require next_versions.size == records.size
@@ -112,7 +103,7 @@ fn play_range(
   claim is_tournament(rounds[(old rounds).size..], records, next_versions, start)
 
   if start == end { return }
-  middle = middle_of(start, end)
+  middle = start + size_before_middle(end - start)
   var entrants = List<Int>()
   play_range(edit rounds, records, next_versions, start, middle)
   if start < middle { entrants.extend(final_winners(rounds)) }
