@@ -1,15 +1,54 @@
 # What Was Known Then
 
-Builds a table of past delivery predictions from two history services, giving each row only the
-facts that had arrived by its own moment. For a backtest, it also gives each example its outcome.
+This command builds a table for training or testing a delivery-time predictor. You give it dated
+examples, and say which columns you want, such as a depot's latest backlog or its average delay over
+a week. It fetches the facts from two history services, one for depots and one for deliveries.
 
-## Running it
+Facts often arrive late, or are corrected afterward, and a predictor looks better than it is if that
+later knowledge leaks into its examples. So each row gets only what had been recorded by its own
+moment. For a backtest, the command also saves what became of each example.
+
+Read [Limits and warnings](#limits-and-warnings) before you rely on a table.
+
+## A first run
+
+The demo has four parcels in demo/examples.csv, each with the moment of its prediction:
+
+    parcel,at,depot
+    p4,2027-01-04T09:00:00Z,north
+    p5,2027-01-04T12:00:00Z,north
+    p6,2027-01-06T09:00:00Z,north
+    p7,2027-01-04T09:00:00Z,south
+
+It asks for two columns in demo/columns.json:
+
+    [
+      {"name": "backlog", "service": "depots", "series": "backlog",
+       "key": "depot", "summary": "latest", "max_age": "12h"},
+      {"name": "delay_7d", "service": "deliveries", "series": "delay_minutes",
+       "key": "depot", "summary": "average", "max_age": "7d"}
+    ]
+
+Its two services hold the records in demo/depots.csv and demo/deliveries.csv, of which these are the
+ones that matter here. A later record with the same id corrects a fact, and one with no value
+withdraws it.
+
+    series,key,id,happened_at,recorded_at,value
+    backlog,north,monday,2027-01-04T06:00:00Z,2027-01-04T06:05:00Z,40
+    backlog,north,monday,2027-01-04T06:00:00Z,2027-01-04T11:00:00Z,140
+    backlog,south,monday,2027-01-04T06:00:00Z,2027-01-04T15:00:00Z,25
+    delay_minutes,north,p1,2027-01-02T10:00:00Z,2027-01-02T10:01:00Z,10
+    delay_minutes,north,p2,2027-01-03T16:00:00Z,2027-01-04T10:00:00Z,35
+    delay_minutes,north,p1,2027-01-02T10:00:00Z,2027-01-05T08:00:00Z,
+    delay_minutes,south,p3,2027-01-03T12:00:00Z,2027-01-03T12:02:00Z,-4
+
+Build the program and run it from the project's folder. You need Stet, and Python 3.10 or later for
+the demo.
 
     stet build
     python3 demo/services.py tmp/main demo/examples.csv demo/columns.json --out tmp/table.csv
 
-The demo starts two small services, and runs the program with their addresses in `DEPOTS_URL` and
-`DELIVERIES_URL`. For real services, set those yourself. It saves this table:
+It saves this table in tmp/table.csv:
 
     parcel,at,depot,backlog,delay_7d
     p4,2027-01-04T09:00:00Z,north,40,10
@@ -18,17 +57,22 @@ The demo starts two small services, and runs the program with their addresses in
     p7,2027-01-04T09:00:00Z,south,,-4
 
 North's backlog wasn't corrected to 140 until 11:00, so p4 still has 40. By p6 it's too old, so that
-cell is *stale*. South's was taken at 06:00 but arrived at 15:00, so p7's is *missing*. It prints:
+cell is *stale*. South's was taken at 06:00 but arrived at 15:00, so p7's is *missing*. The command
+prints how many cells there are of each kind:
 
     column,filled,stale,missing
     backlog,2,1,1
     delay_7d,4,0,0
 
-It exits with 1 if it can't write its output, 2 for bad input or settings, and 3 if a service fails.
+demo/services.py only starts the two services, and runs the rest of its command line with their
+addresses in `DEPOTS_URL` and `DELIVERIES_URL`. For real services, set those two variables yourself,
+and run `tmp/main EXAMPLES COLUMNS --out TABLE`. It exits with 1 if it can't write its output, 2 for
+bad input or settings, and 3 if a service fails.
+
+## The inputs
 
 **Examples** are CSV with headings. Under `at` goes an RFC 3339 timestamp, or a date, which means the
-start of that day in UTC. Every field is copied to the table. An example dated in the future gets a
-row like any other, but **that row may change in a later run**, as more facts arrive.
+start of that day in UTC. Every field is copied to the table.
 
 **Columns** are a JSON list, as in demo/columns.json. Each has all of these, though `ahead` is
 optional:
@@ -55,10 +99,12 @@ prediction. So demo/roster.json has this column, beside a `staff_now` that has n
     {"name": "staff", "service": "depots", "series": "staff",
      "key": "depot", "summary": "latest", "max_age": "7d", "ahead": "6h"}
 
+Run it like this:
+
     python3 demo/services.py tmp/main demo/examples.csv demo/roster.json --out tmp/staff.csv
 
 North's roster was recorded on January 1. On the 4th, it has 12 staff from 06:00, 8 from 14:00 and 4
-from 22:00.
+from 22:00, which gives this table:
 
     parcel,at,depot,staff,staff_now
     p4,2027-01-04T09:00:00Z,north,8,12
@@ -70,14 +116,17 @@ from 22:00.
 5 at 11:00. p5 knew that, but p4 didn't, so it has 8 even though its target is 15:00.
 
 A roster ages from when it was recorded, so `max_age` has to cover the notice that it's given with,
-and the shift itself. **A column whose `ahead` is longer than its `max_age` is always empty,** since
-everything that's known is too old by its target.
-
-**If `max_age` doesn't cover a roster's notice, `latest` can give a corrected shift that's already
-over.** A shift ages from its last record, so a correction makes it fresh while the shifts after it
-are too old to use. The cell then counts as filled, where it would otherwise have been stale.
+and the shift itself.
 
 ## A backtest
+
+A backtest also finds each example's *outcome*, which is the fact that it was meant to predict. Its
+plan says where to look, and when training ends. This one is demo/backtest.json:
+
+    {"name": "delay", "service": "deliveries", "series": "delay_minutes", "key": "depot",
+     "id": "parcel", "look_back": "7d", "split": "2027-01-06", "as_of": "2027-01-08"}
+
+Give it with `--backtest`, and say where to save the outcomes with `--outcomes`:
 
     python3 demo/services.py tmp/main demo/examples.csv demo/columns.json --out tmp/table.csv \
       --backtest demo/backtest.json --outcomes tmp/outcomes.csv
@@ -99,10 +148,7 @@ and a blank line, it prints:
     train,1,1,1,0,0
     test,1,0,0,0,0
 
-**Pending rows tend to be the slow parcels,** as p4 is, **so dropping them flatters a predictor too.**
-And **an outcome may change in a later run if its cutoff is in the future.**
-
-**The plan** is a JSON object, as in demo/backtest.json, with exactly these fields:
+**The plan** is a JSON object with exactly these fields:
 
 | Field | Meaning |
 |-|-|
@@ -125,16 +171,84 @@ first of these that fits, and only `known` has a value:
 | `known` | Its last record had happened by the cutoff, and that record's value is the outcome. |
 | `pending` | Anything else, such as having no records. |
 
-Nothing is saved until all the fetching has succeeded, and the table is saved first. If the outcomes
-then can't be saved, it says so and exits with 1, and **any earlier outcomes stay beside the new
-table.**
+Nothing is saved until all the fetching has succeeded, and the table is saved first. Backtests with
+the same `--out` and `--outcomes` take turns to save, so once they've ended, both files come from the
+one that saved last. Ctrl-C or SIGTERM stops a backtest at once until it starts saving. From then on
+it's ignored until both files are saved.
 
-Backtests with the same `--out` and `--outcomes` take turns to save, so once they've ended, both
-files come from the one that saved last. Ctrl-C or SIGTERM stops a backtest at once until it starts
-saving. From then on it's ignored until both files are saved. **A power cut or SIGKILL may still
-leave the new table beside earlier outcomes,** and on a disk that has no locks, so may another run.
+## Limits and warnings
+
+### Cells
+- An example dated in the future gets a row like any other, but **that row may change in a later
+  run,** as more facts arrive.
+- **A column whose `ahead` is longer than its `max_age` is always empty,** since everything that's
+  known is too old by its target.
+- **If `max_age` doesn't cover a roster's notice, `latest` can give a corrected shift that's already
+  over.** A shift ages from its last record, so a correction makes it fresh while the shifts after it
+  are too old to use. The cell then counts as filled, where it would otherwise have been stale.
+
+### Outcomes
+- **Pending rows tend to be the slow parcels,** as p4 is, **so dropping them flatters a predictor
+  too.**
+- **`pending` also covers an id that the log never had.** If a spreadsheet has turned `007` into `7`,
+  that parcel stays pending for good.
+- **An outcome may change in a later run if its cutoff is in the future.**
+- **A `look_back` that's too short can make an `early` outcome `known`.** If a delay was recorded nine
+  days before its example, and again unchanged the day after it, a `look_back` of `7d` sees only the
+  second record. A column can meanwhile show that same delay.
+- **A column with `ahead` can show an example its own outcome,** if it reads the same log. A delay
+  that's recorded before the example, and happens between it and the column's target, can be both
+  its cell and its `known` outcome.
+- **Times are compared to the microsecond, and finer ones can make an `early` outcome `known`.** A
+  record from 09:00:00.123456789 counts as arriving just after an example with that same time.
+
+### Saved files
+- If the table is saved and the outcomes then can't be, the command says so and exits with 1, and
+  **any earlier outcomes stay beside the new table.**
+- **A power cut or SIGKILL may also leave the new table beside earlier outcomes,** and on a disk that
+  has no locks, so may another run.
+
+### Services
+- **A record that a service leaves out gives a wrong or empty cell, with no warning,** since a reply
+  has no total to check.
+- **A record that can't be read fails the run even if nothing needs it,** since every page that's
+  fetched is checked in full. A value beyond ±1e100 counts as unreadable.
+- **An unreadable first record fails every run on its log,** however old it is, since each run asks
+  for it.
+- **An HTTPS reply with no length and no `close_notify` is refused,** since it may have been cut
+  short. So is a page of over 16 MiB, before or after it's unzipped.
+- **A rate limit only slows a run down, as long as it lets some of the run's calls through.** A call
+  that gets a 429 waits as its Retry-After says, and is made again for as long as the run's other
+  calls are getting through. If none gets through for five tries, the run fails, whoever is using the
+  limit up. That can happen if a limit's period is longer than its Retry-After admits, or if it counts
+  the calls that it refuses.
+- **A 503 isn't a rate limit,** so a call that gets five of them fails the run.
+
+### Size
+Everything is held in memory. These figures are for services that answer at once.
+
+| Run | Time | Memory |
+|-|-|-|
+| 100,000 examples on 260,000 records | 1 to 2 s | 140 MB |
+| A million examples on 2.6 million records | 10 to 15 s | 850 MB |
+| A backtest of that size | about 10 s | 1.5 GB |
+
+A log's pages are fetched one after another, at up to 1,000 records a call, so a slow service adds
+its delay for each page. An outcome's range runs to its cutoff, so one early example has its log read
+all the way to `split`.
+
+Three kinds of column take much longer. Each figure is for 100,000 examples at different moments,
+since examples with the same moment and key share a cell.
+- An `average`, `minimum` or `maximum` takes time in proportion to the records in its window.
+  Averaging 90 days of a log with 260,000 records a year takes about 20 s.
+- **An `average` is slow on a history that was imported all at once,** even with a short `max_age`.
+  In the week after 260,000 facts were imported, a `7d` average takes a minute or two.
+- A `latest` is slower on a roster that's given months ahead. A year of hourly shifts that were all
+  recorded at its start takes about 4 s a column.
 
 ## What a service has to provide
+
+Both services answer this call, and take no credentials:
 
     GET /records?series=backlog&key=north&recorded_after=…&recorded_through=…&limit=1000&cursor=…
 
@@ -151,24 +265,19 @@ leave the new table beside earlier outcomes,** and on a disk that has no locks, 
   withdraws the fact.
 
 ## How a log is fetched
-The ranges that a log's cells and outcomes need are merged, and one search runs from the start of the
-earliest to the end of the latest. Whenever a page ends in a gap between two ranges, a new search
-starts at the next range. So nearby examples share calls, and the rest of a long gap is skipped. One
-more call gets the log's first record, to tell stale cells from missing ones.
+Each cell or outcome needs a *range* of time from one log. A log's ranges are merged, and one search
+runs from the start of the earliest to the end of the latest. Whenever a page ends in a gap between
+two ranges, a new search starts at the next range. So nearby examples share calls, and the rest of a
+long gap is skipped. Records from between ranges change no cell or outcome. One more call gets the
+log's first record, to tell stale cells from missing ones.
 
 Whatever the page size, a log takes at most two calls more than reading it straight through, and a
 lone range at most one more than searching for it alone. NOTES.md has the exact rule.
 
-**A rate limit only slows a run down, as long as it lets some of the run's calls through.** A call
-that gets a 429 waits as its Retry-After says, and is made again for as long as the run's other calls
-are getting through. If none gets through for five tries, the run fails, whoever is using the limit
-up. That can happen if a limit's period is longer than its Retry-After admits, or if it counts the
-calls that it refuses. A 503 isn't a rate limit, so a call that gets five of them fails the run.
-
-Records from between ranges change no cell or outcome, but every page is checked in full. So **a
-record that can't be read fails the run even if it lies between ranges,** where nothing needs it.
-
 ## What's proved and what's tested
+
+What's proved holds for every input, and `stet prove` checks the proofs. What's only tested has held
+for the inputs that `stet test --scripts` tries.
 
 ### Proved
 The proofs start from the columns, plan, examples and records as the program has read them. Most of
@@ -228,40 +337,22 @@ sent. That goes for records between ranges too. A service is trusted to leave no
 backdate `recorded_at`, and to have kept to its order in the pages that are skipped.
 
 ### Only tested
-- The limit on a log's calls. It's compared with every way to group the ranges of small logs, for
-  many page sizes, and test/shared_calls.py counts the calls for a year of history.
-- Turning a search into a URL, unzipping a reply, turning its JSON into records, rounding their
-  times, retrying, and which address each service has.
-- That a rate limit changes only how long a run takes. Limits, delays and errors are drawn at random.
-- Reading the inputs: the column definitions, a backtest's plan, the text and order of the examples'
-  fields, and what moment a timestamp means. Refusing headings or files that clash.
-- How a number, a set and a state are written, which of a line's counts is which, the messages and
-  the exit codes. Which file each output is saved to.
-- That a kill, a power cut or a failing disk leaves each file whole or untouched.
-- That a table and its outcomes come from one run. Backtests are interleaved in simulation, and
-  signaled throughout a run, and test/same_outputs.py does both on a real disk.
+- The limit on a log's calls is compared with every way to group the ranges of small logs, for many
+  page sizes. test/shared_calls.py also counts the calls for a year of history.
+- Talking to a service is only tested. That covers which address it has, turning a search into a URL,
+  retrying, unzipping a reply, turning its JSON into records, and rounding their times.
+- A rate limit that lets calls through changes only how long a run takes. The tests draw limits on
+  the calls in each second, and try one with a longer period.
+- Reading the inputs is only tested. That covers the column definitions, a backtest's plan, the text
+  and order of the examples' fields, what moment a timestamp means, and refusing headings or files
+  that clash.
+- So are the messages and exit codes, how a number, a set and a state are written, which of a line's
+  counts is which, and which file each output is saved to.
+- A kill, a power cut or a failing disk leaves each file whole or untouched, in simulation.
+- A table and its outcomes come from one run. Backtests are interleaved in simulation, and signaled
+  throughout a run, and test/same_outputs.py does both on a real disk.
 
 The whole command, with and without a backtest, is compared with a plain model, on several series,
 key headings, time zones and values of `ahead`, and on records a microsecond or a nanosecond from
 either end of a window or from a target. It's also run across a leap second, under simulated faults,
 and on real sockets.
-
-## Size
-Everything is held in memory. 100,000 examples over 260,000 records took about a second. Ten times
-as many of each took 9 s and 850 MB. A backtest of 100,000 examples on 262,800 records took 264
-calls and 1.5 s, and ten such logs took 6 s and 1.5 GB. An outcome's range runs to its cutoff, so
-one early example has its log read all the way to `split`. A million examples with eight columns on
-200 year-long rosters took about 4 s and 870 MB.
-
-With a `max_age` of 90m, 20,000 examples on 20 hourly logs take 200 calls, or about a second at
-20 ms a call. Ranges that are more than a page apart still take a call each, one after another, and
-each call brings a full page. Records from between ranges are dropped as they arrive.
-
-An `average`, `minimum` or `maximum` takes time in proportion to the records in its window:
-100,000 examples averaging 90 days of one log of 260,000 records took 24 s. Examples with the same
-moment and key share their cell, so 100,000 on 30 dates, averaging a year of that log, take about a
-second.
-
-A long `max_age` costs a `latest` little, however many facts have been withdrawn or corrected:
-100,000 examples on a year of 130,000 withdrawn facts take about a second. It does pass over the
-facts that are on record but have yet to happen, so a roster that's given months ahead is slower.
